@@ -1,0 +1,74 @@
+// The magnet as the planner sees it: the field at each reading, and what a plate in each pocket
+// adds to it. Fields are whole femtoteslas, so that sums are exact and their order doesn't matter.
+
+import math
+import ./plate { Plate }
+import ./survey { Pocket, Reading }
+
+const femtoteslas_per_tesla = 1e15
+
+// The most that the pockets may be able to move a reading, which is 1,000 T. It keeps every field,
+// and every difference between two, inside an Int.
+const max_reach = 1e18
+
+pub type Magnet {
+  pub readonly plate: Plate,
+  pub readonly pockets: List<Pocket>,
+  pub readonly measured: List<Int>,       // The field at each reading.
+  pub readonly effects: List<List<Int>>,  // What one plate adds, by pocket and then by reading.
+  mean: F64,
+}
+  claim @measured.size >= 2 and @effects.size == @pockets.size
+  claim every effect in @effects { effect.size == @measured.size }
+
+pub type Error = inside_sphere(Pocket) | too_strong
+
+Error is Shown {
+  fn text(self) -> LogLine {
+    match self {
+      :inside_sphere(pocket) =>
+        "tray {pocket.tray}, pocket {pocket.name} is inside the sphere of readings: check the units"
+      :too_strong => "full pockets would move the field by over 1,000 tesla: check the units"
+    }
+  }
+}
+
+pub fn Magnet.new(readings: [Reading], take pockets: List<Pocket>, plate: Plate) -> Magnet {
+  require readings.size >= 2
+
+  for pocket in pockets {
+    if readings.any(reading => reading.position.length() >= pocket.position.length()) {
+      fail Error.inside_sphere(pocket)
+    }
+  }
+
+  for reading in readings {
+    reach = math.sum_of(
+      pockets,
+      pocket => F64(max(pocket.capacity, 1)) * effect_of(plate, pocket, reading).abs(),
+    )
+
+    if reach.is_nan() or reach > max_reach { fail Error.too_strong }
+  }
+
+  measured = readings.map(reading => whole(reading.field * femtoteslas_per_tesla))
+  effects = pockets.map(pocket => readings.map(reading => whole(effect_of(plate, pocket, reading))))
+  mean = math.sum_of(measured, field => F64(field)) / F64(measured.size)
+  Magnet { plate, pockets, measured, effects, mean }
+}
+
+fn effect_of(plate: Plate, pocket: Pocket, reading: Reading) -> F64 {
+  plate.field_at(reading.position - pocket.position) * femtoteslas_per_tesla
+}
+
+fn whole(femtoteslas: F64) -> Int {
+  femtoteslas.round().to_int() else panic("readings and effects have been checked for size")
+}
+
+// Converts femtoteslas to parts per million of the mean reading.
+pub fn Magnet.ppm(self, field: Int) -> F64 { F64(field) / @mean * 1e6 }
+
+pub fn Magnet.mean_tesla(self) -> F64 { @mean / femtoteslas_per_tesla }
+
+// The plates that are in each pocket now.
+pub fn Magnet.present_counts(self) -> List<Int> { @pockets.map(pocket => pocket.plates) }

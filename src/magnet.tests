@@ -1,0 +1,26 @@
+import ./samples { pocket, reading, seesaw, unit_plate }
+
+fn build(one: Pocket, plate: Plate = unit_plate) -> Magnet {
+  Magnet([reading(100.0, 0.0, 0.0, 0.0), reading(0.0, 0.0, 50.0, 0.0)], [one], plate)
+}
+
+test "readings and effects are in femtoteslas" {
+  magnet = seesaw(4.0, left_plates: 3)
+  expect magnet.measured == [1_000_002_000_000_000, 999_998_000_000_000]
+  expect magnet.effects == [[-1_000_000_000, -37_037_037], [-37_037_037, -1_000_000_000]]
+  expect magnet.present_counts() == [0, 3]
+  expect magnet.mean_tesla() == 1.0
+  expect magnet.ppm(4_000_000_000).is_near(4.0, 1e-12)
+}
+
+test "a pocket on or inside the sphere of readings is refused" {
+  expect build(pocket("A", "1", each(100.0, 0.35, -99.0), 0.0, 0.0)) fails :inside_sphere(_)
+}
+
+test "plates whose field would overflow are refused" {
+  ordinary = pocket("A", "1", 200.0, 0.0, 0.0)
+  expect build(Pocket { ..ordinary, capacity: Int.max_value() }) fails :too_strong
+
+  giant = Plate { volume: each(1e15, 1e308), saturation: 2.0 }
+  expect build(Pocket { ..ordinary, capacity: each(0, 1) }, giant) fails :too_strong
+}
