@@ -1,0 +1,126 @@
+// A plan is all that the report can print, and this module is the only way to make one. So its
+// rules hold whatever counts the search proposes.
+
+import ./magnet { Magnet }
+import ./survey { Pocket }
+
+pub type Plan {
+  pub readonly magnet: read Magnet,
+  pub readonly counts: List<Int>,  // The plates in each pocket afterward.
+  pub readonly field: List<Int>,   // The field at each reading afterward.
+}
+  // Every pocket holds a whole number of plates within its capacity.
+  claim @counts.size == @magnet.pockets.size
+  claim every at, count in @counts { 0 <= count <= @magnet.pockets[at].capacity }
+
+  // The prediction is for those very counts.
+  claim @field.size == @magnet.measured.size
+  claim every at, value in @field { value == field_with(@magnet, @counts, at) }
+
+  // The trays are left alone unless the field gets more even.
+  claim changes_nothing(@magnet, @counts) or is_more_even(@field, @magnet.measured)
+
+// The readings were taken with the present plates in place, so only the differences count.
+spec fn field_with(magnet: Magnet, counts: [Int], reading: Int) -> Int {
+  magnet.measured[reading] + range_list(0, counts.size)
+    .sum(at => (counts[at] - magnet.pockets[at].plates) * magnet.effects[at][reading])
+}
+
+spec fn changes_nothing(magnet: Magnet, counts: [Int]) -> Bool {
+  every at, count in counts { count == magnet.pockets[at].plates }
+}
+
+// Some two of the old readings are further apart than any two of the new ones.
+spec fn is_more_even(after: [Int], before: [Int]) -> Bool {
+  any high in before {
+    any low in before {
+      every a in after {
+        every b in after { a - b < high - low }
+      }
+    }
+  }
+}
+
+// The highest value minus the lowest.
+pub fn spread(field: [Int]) -> Int {
+  require field.size > 0
+  claim every a in field {
+    every b in field { a - b <= result }
+  }
+
+  claim any high in field {
+    any low in field { high - low == result }
+  }
+
+  high = field.max() else panic("the field isn't empty")
+  low = field.min() else panic("the field isn't empty")
+  high - low
+}
+
+// The field at each reading, if the pockets held these counts.
+pub fn predict(magnet: Magnet, counts: [Int]) -> List<Int> {
+  require counts.size == magnet.pockets.size
+  claim result.size == magnet.measured.size
+  claim every at, value in result { value == field_with(magnet, counts, at) }
+
+  List.filled_by(magnet.measured.size, reading => predict_one(magnet, counts, reading))
+}
+
+fn predict_one(magnet: Magnet, counts: [Int], reading: Size) -> Int {
+  require counts.size == magnet.pockets.size, reading < magnet.measured.size
+  claim result == field_with(magnet, counts, reading)
+
+  var value = magnet.measured[reading]
+  for at in 0..counts.size {
+    value += (counts[at] - magnet.pockets[at].plates) * magnet.effects[at][reading]
+  }
+
+  value
+}
+
+// Adopts the proposed counts if they beat the present field, and otherwise changes nothing.
+pub fn Plan.new(magnet: Magnet, proposed: [Int]) -> Plan {
+  require proposed.size == magnet.pockets.size
+  require every at, count in proposed { 0 <= count <= magnet.pockets[at].capacity }
+  claim identical(result.magnet, magnet)
+  claim if is_more_even(predict(magnet, proposed), magnet.measured) {
+    result.counts == proposed
+  } else {
+    changes_nothing(magnet, result.counts)
+  }
+
+  field = predict(magnet, proposed)
+  if spread(field) < spread(magnet.measured) { return Plan { magnet, counts: proposed, field } }
+
+  present = magnet.present_counts()
+  Plan { magnet, counts: present, field: predict(magnet, present) }
+}
+
+pub type Instruction = leave | add(Int) | remove(Int)
+
+// What to do to the pocket with this index.
+pub fn Plan.instruction(self, at: Size) -> Instruction {
+  require at < @counts.size
+  claim is_possible(result, @magnet.pockets[at])
+  claim plates_after(result, @magnet.pockets[at]) == @counts[at]
+
+  change = @counts[at] - @magnet.pockets[at].plates
+  if change > 0 { :add(change) } else if change < 0 { :remove(-change) } else { :leave }
+}
+
+// No plate is removed that isn't there, and none is added that won't fit.
+spec fn is_possible(instruction: Instruction, pocket: Pocket) -> Bool {
+  match instruction {
+    :leave => true
+    :add(plates) => 1 <= plates <= pocket.capacity - pocket.plates
+    :remove(plates) => 1 <= plates <= pocket.plates
+  }
+}
+
+spec fn plates_after(instruction: Instruction, pocket: Pocket) -> Int {
+  match instruction {
+    :leave => pocket.plates
+    :add(plates) => pocket.plates + plates
+    :remove(plates) => pocket.plates - plates
+  }
+}

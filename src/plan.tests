@@ -1,0 +1,20 @@
+import ./samples { pocket, reading, seesaw, unit_plate }
+
+expect spread([3, -2, 7, 7]) == 9
+
+test "counts that even the field are adopted" {
+  magnet = seesaw(4.0, right_plates: 1, left_plates: 3)
+  plan = Plan(magnet, [3, 1])
+  expect plan.counts == [3, 1]
+  expect plan.instruction(0) == :add(2)
+  expect plan.instruction(1) == :remove(2)
+  expect magnet.ppm(spread(plan.field)).is_near(4.0 - 4.0 * 26.0 / 27.0, 1e-6)
+}
+
+test "counts that spoil the field, or only tie with it, leave the trays alone" {
+  magnet = seesaw(4.0, right_plates: 1, left_plates: 3)
+  plan = Plan(magnet, each([0, 3], [10, 0], [2, 4]))
+  expect plan.counts == [1, 3]
+  expect plan.field == magnet.measured
+  expect plan.instruction(each(0, 1)) == :leave
+}
