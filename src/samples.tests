@@ -1,5 +1,7 @@
 // Magnets for the tests of other modules.
 
+import math { pi, tau }
+import random
 import vectors
 import ./magnet { Magnet }
 import ./plate { Plate }
@@ -26,4 +28,34 @@ pub fn seesaw(tilt: F64, right_plates: Int = 0, left_plates: Int = 0) -> Magnet 
   ]
 
   Magnet(readings, pockets, unit_plate) catch e { panic("{e}") }
+}
+
+// A small scanner with 6 trays of 5 pockets and 48 readings. Its field would be perfectly even with
+// the counts that are returned beside it.
+pub fn scanner(seed: Int) -> (Magnet, List<Int>) {
+  var rng = random.new(seed)
+  plate = Plate { volume: 200.0, saturation: 2.15 }
+  var pockets = List<Pocket>(), ideal = List<Int>()
+  for tray in 0..6 {
+    angle = tau * F64(tray) / 6.0
+    for slot in 0..5 {
+      (x, y, z) = (360.0 * angle.cos(), 360.0 * angle.sin(), 150.0 * F64(slot - 2))
+      pockets.push(pocket("{tray}", "{slot}", x, y, z, rng.below(11)))
+      ideal.push(rng.below(11))
+    }
+  }
+
+  readings = List.filled_by(48, at => {
+    (polar, angle) = (pi * (F64(at / 8) + 0.5) / 6.0, tau * F64(at % 8) / 8.0)
+    ring = 225.0 * polar.sin()
+    position = vectors.vec3(ring * angle.cos(), ring * angle.sin(), 225.0 * polar.cos())
+    var field = 1.5
+    for index, one in pockets {
+      field += F64(one.plates - ideal[index]) * plate.field_at(position - one.position)
+    }
+
+    Reading { position, field }
+  })
+
+  (Magnet(readings, pockets, plate) catch e { panic("{e}") }, ideal)
 }

@@ -11,7 +11,7 @@ const bound_tolerance = 1e-8
 const cost_tolerance = 1e-10
 const smallest_pivot = 1e-9
 
-const rows_per_round = 32
+const rows_per_round = 128
 
 // Far more than a solve takes, unless rounding errors have sent it in a circle.
 const max_pivots_per_variable = 200
@@ -77,7 +77,10 @@ pub fn Solver.solve(edit self) -> List<F64> {
     if broken.is_empty() { return values }
 
     @drop_slack_rows()
-    for (constraint, value) in broken.first_items(rows_per_round) { @add_row(constraint, value) }
+
+    // The very worst constraints tend to be nearly alike, so this samples the whole list.
+    stride = broken.size.ceil_div(rows_per_round)
+    for at in 0..broken.size by stride { @add_row(broken[at].0, broken[at].1) }
   }
 }
 
@@ -157,7 +160,13 @@ fn Solver.repair(edit self, row: Size) {
   shortfall = bound - @value_of(basic)
   column = @entering_column(@rows[row].rates, shortfall.sign()) else fail Failure.infeasible
 
-  @move_column(column, shortfall / @rows[row].rates[column])
+  step = shortfall / @rows[row].rates[column]
+
+  // The ratio test lets a cost end up slightly on the wrong side of 0. Pivoting on that would lower
+  // the total, and the solver could then go round in a circle.
+  if @costs[column] * step < 0.0 { @costs[column] = 0.0 }
+
+  @move_column(column, step)
   @quantities[basic].value = bound
   @pivot(row, column)
 }
