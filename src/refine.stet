@@ -1,0 +1,120 @@
+// Improves whole counts by small moves, for as long as one lowers the total price.
+
+import ./magnet { Magnet }
+import ./plan { predict, spread }
+import ./prices { Prices }
+
+// A move has to gain this many ppm, so that the search doesn't creep on by gains nobody could
+// measure.
+const least_gain = 1e-4
+
+// Counts that are near a good answer settle in far fewer passes. Others could take very long, if
+// the plates are tiny.
+const max_passes = 100
+
+// Adds plates to a pocket, or removes them if `plates` is negative.
+type Move { pocket: Size, plates: Int }
+
+type Search {
+  magnet: read Magnet,
+  prices: Prices,
+  counts: List<Int>,
+  field: List<Int>,
+  spread: F64 = 0.0,       // in ppm
+  order: List<Size> = [],  // The readings, from the extremes inward.
+}
+
+pub fn refine(magnet: Magnet, prices: Prices, take counts: List<Int>) -> List<Int> {
+  var search = Search { magnet, prices, field: predict(magnet, counts), counts }
+  search.review_field()
+  for _ in 0..max_passes {
+    if not (search.try_single_moves() or search.try_pairs()) { break }
+  }
+
+  search.counts
+}
+
+// One plate more, one fewer, and leaving the pocket as it was found, which saves opening it.
+fn Search.moves(self) -> List<Move> {
+  var moves = List<Move>()
+  for at, pocket in @magnet.pockets {
+    undo = pocket.plates - @counts[at]
+    if undo.abs() > 1 { moves.push(Move { pocket: at, plates: undo }) }
+    if @counts[at] > 0 { moves.push(Move { pocket: at, plates: -1 }) }
+    if @counts[at] < pocket.capacity { moves.push(Move { pocket: at, plates: 1 }) }
+  }
+
+  moves
+}
+
+fn Search.try_single_moves(edit self) -> Bool {
+  var improved = false
+  for move in @moves() {
+    if @try_moves([move]) { improved = true }
+  }
+
+  improved
+}
+
+// Near the optimum, one plate alone nearly always does harm, but a second can cancel most of that.
+fn Search.try_pairs(edit self) -> Bool {
+  moves = @moves()
+  var improved = false
+  for at, first in moves {
+    for second in moves[at + 1..] {
+      if first.pocket != second.pocket and @try_moves([first, second]) {
+        improved = true
+        break
+      }
+    }
+  }
+
+  improved
+}
+
+// Makes the moves, which are in different pockets, if they fit and lower the total.
+fn Search.try_moves(edit self, moves: [Move]) -> Bool {
+  var allowed_spread = @spread - least_gain
+  for move in moves {
+    pocket = @magnet.pockets[move.pocket]
+    count = @counts[move.pocket]
+    if not (-count <= move.plates <= pocket.capacity - count) { return false }
+
+    change = count - pocket.plates
+    allowed_spread -= @prices.of_change(@magnet, change + move.plates)
+      - @prices.of_change(@magnet, change)
+  }
+
+  if not @stays_within(moves, allowed_spread) { return false }
+
+  @field = List.filled_by(@field.size, reading => @field_after(moves, reading))
+  for move in moves { @counts[move.pocket] += move.plates }
+  @review_field()
+  true
+}
+
+// The extremes come first, so most moves are ruled out after a few readings.
+fn Search.stays_within(self, moves: [Move], allowed_spread: F64) -> Bool {
+  var low = Int.max_value(), high = Int.min_value()
+  for reading in @order {
+    value = @field_after(moves, reading)
+    (low, high) = (min(low, value), max(high, value))
+    if @magnet.ppm(high - low) > allowed_spread { return false }
+  }
+
+  true
+}
+
+fn Search.field_after(self, moves: [Move], reading: Size) -> Int {
+  @field[reading] + moves.sum(move => move.plates * @magnet.effects[move.pocket][reading])
+}
+
+fn Search.review_field(edit self) {
+  @spread = @magnet.ppm(spread(@field))
+  rising = List.filled_by(@field.size, reading => reading).sorted_by(reading => @field[reading])
+  @order = List.filled_by(rising.size, at => if at % 2 == 0 {
+    rising[at / 2]
+  } else {
+    rising[rising.size - 1 - at / 2]
+  })
+}
