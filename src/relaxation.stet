@@ -32,9 +32,11 @@ pub type Relaxation {
   pub readonly changes: List<F64> = [],  // The best change to each pocket, in plates.
 }
 
-pub fn Relaxation.new(magnet: Magnet, prices: Prices) -> Relaxation {
+// The price of opening a pocket isn't linear, so it's shared among the plates that are expected to
+// move there. Those come from the `earlier` solve's changes, or with none, are all that could move.
+pub fn Relaxation.new(magnet: Magnet, prices: Prices, earlier: List<F64>? = none) -> Relaxation {
   unit = max(spread(magnet.measured), 1)
-  levers = useful_levers(magnet, prices, unit)
+  levers = useful_levers(magnet, prices, earlier, unit)
   var variables =
     levers.map(lever => Variable { cost: lever.cost, high: F64(lever.room) * lever.strength })
 
@@ -45,16 +47,20 @@ pub fn Relaxation.new(magnet: Magnet, prices: Prices) -> Relaxation {
   relaxation
 }
 
-fn useful_levers(magnet: Magnet, prices: Prices, unit: Int) -> List<Lever> {
+fn useful_levers(magnet: Magnet, prices: Prices, earlier: List<F64>?, unit: Int) -> List<Lever> {
   var levers = List<Lever>()
   for at, pocket in magnet.pockets {
     reach = spread(magnet.effects[at])
     for (direction, room) in [(1, pocket.capacity - pocket.plates), (-1, pocket.plates)] {
       if room == 0 { continue }
 
-      // The price of opening a pocket isn't linear, so it's shared among all the plates that could
-      // move. That's the highest linear price that never overcharges.
-      price = prices.of_change(magnet, direction * room) / F64(room)
+      expected = if earlier is some(changes) {
+        (F64(direction) * changes[at]).round().to_int_clamped(1, room)
+      } else {
+        room
+      }
+
+      price = prices.of_change(magnet, direction * expected) / F64(expected)
       if price >= magnet.ppm(reach) { continue }  // A plate here can't repay its price.
 
       cost = price / magnet.ppm(reach) + least_cost

@@ -48,3 +48,10 @@ test "rounding a pocket at a time beats rounding them all at once" {
 
   expect in_turn < at_once
 }
+
+test "a pocket that the earlier solve barely used carries its whole price of opening" {
+  magnet = seesaw(4.0)
+  prices = Prices { iron: 0.0, rework: 2.0 }
+  expect Relaxation(magnet, prices, [4.0, 0.0]).changes[0] > 4.0
+  expect Relaxation(magnet, prices, [0.3, 0.0]).changes == [0.0, 0.0]
+}

@@ -1,0 +1,73 @@
+import ./plan { spread }
+import ./samples { pocket, reading, scanner, seesaw, unit_plate }
+import ./survey { Pocket }
+
+const free = Prices { iron: 0.0, rework: 0.0 }
+
+fn opened(plan: Plan) -> Int {
+  List.filled_by(plan.counts.size, at => plan.instruction(at)).count(step => step is not :leave)
+}
+
+test "it evens a scanner perfectly where that's possible" {
+  (magnet, ideal) = scanner(each(0..3))
+  plan = find_plan(magnet, free)
+  expect plan.counts == ideal
+  expect magnet.ppm(spread(plan.field)) < 1e-6
+}
+
+// With prices the linear program's answer has fractions, and rounding may miss the best counts.
+test "with small prices, it still removes nineteen twentieths of the spread" {
+  (magnet, _) = scanner(each(0..8))
+  plan = find_plan(magnet, Prices { iron: 1.0, rework: 0.01 })
+  expect spread(plan.field) < spread(magnet.measured) / 20
+}
+
+test "dearer iron means less of it, and dearer rework means fewer pockets" {
+  (magnet, _) = scanner(each(0..3))
+  lavish = find_plan(magnet, free)
+  expect find_plan(magnet, Prices { ..free, iron: 1000.0 }).counts.sum() < lavish.counts.sum()
+  expect opened(find_plan(magnet, Prices { ..free, rework: 3.0 })) < opened(lavish)
+}
+
+test "the trays are left alone if the field is even, or a whole plate would overshoot" {
+  magnet = seesaw(each(0.0, 0.4), right_plates: 2, left_plates: 2)
+  expect find_plan(magnet, each(free, Prices { iron: 1.0, rework: 0.01 })).counts == [2, 2]
+}
+
+test "pockets that hold nothing, or that move every reading alike, are left alone" {
+  readings = [reading(100.0, 0.0, 0.0, 5.0), reading(-100.0, 0.0, 0.0, 0.0)]
+  shut = Pocket { ..pocket("A", "1", 200.0, 0.0, 0.0), capacity: 0 }
+  magnet = Magnet(readings, [shut, pocket("B", "1", 0.0, 200.0, 0.0, 3)], unit_plate)
+  expect find_plan(magnet, free).counts == [0, 3]
+}
+
+type Offset = Int where -20 <= it <= 20
+type Few = Int where 0 <= it <= 3
+data Slot { height: Few, plates: Few, room: Few }
+
+test "no plan is dearer than doing nothing, or misses a pair of plates that would pay" (
+  offsets: [Offset; 4],
+  slots: [Slot; 2],
+  iron: Few,
+  rework: Few,
+) {
+  spots = [(100.0, 0.0), (-100.0, 0.0), (0.0, 100.0), (0.0, -100.0)]
+  readings = List.filled_by(4, at => reading(spots[at].0, 0.0, spots[at].1, F64(offsets[at]) / 4.0))
+  pockets = List.filled_by(2, at => Pocket {
+    ..pocket("A", "{at}", 2.0 * spots[at].0, 0.0, 60.0 * F64(slots[at].height)),
+    capacity: slots[at].plates + slots[at].room,
+    plates: slots[at].plates,
+  })
+
+  magnet = Magnet(readings, pockets, unit_plate)
+  prices = Prices { iron: 1000.0 * F64(iron), rework: 0.1 * F64(rework) }
+  counts = find_plan(magnet, prices).counts
+  total = prices.total(magnet, counts)
+  expect total <= prices.total(magnet, magnet.present_counts())
+
+  for first in max(counts[0] - 1, 0)..=min(counts[0] + 1, pockets[0].capacity) {
+    for second in max(counts[1] - 1, 0)..=min(counts[1] + 1, pockets[1].capacity) {
+      expect prices.total(magnet, [first, second]) > total - 0.001
+    }
+  }
+}
