@@ -16,7 +16,7 @@ pub type Magnet {
   pub readonly pockets: List<Pocket>,
   pub readonly measured: List<Int>,       // The field at each reading.
   pub readonly effects: List<List<Int>>,  // What one plate adds, by pocket and then by reading.
-  mean: F64,
+  one_ppm: F64,
 }
   claim @measured.size >= 2 and @effects.size == @pockets.size
   claim every effect in @effects { effect.size == @measured.size }
@@ -53,8 +53,7 @@ pub fn Magnet.new(readings: [Reading], take pockets: List<Pocket>, plate: Plate)
 
   measured = readings.map(reading => whole(reading.field * femtoteslas_per_tesla))
   effects = pockets.map(pocket => readings.map(reading => whole(effect_of(plate, pocket, reading))))
-  mean = math.sum_of(measured, field => F64(field)) / F64(measured.size)
-  Magnet { plate, pockets, measured, effects, mean }
+  Magnet { plate, pockets, measured, effects, one_ppm: mean(measured) / 1e6 }
 }
 
 fn effect_of(plate: Plate, pocket: Pocket, reading: Reading) -> F64 {
@@ -66,9 +65,11 @@ fn whole(femtoteslas: F64) -> Int {
 }
 
 // Converts femtoteslas to parts per million of the mean reading.
-pub fn Magnet.ppm(self, field: Int) -> F64 { F64(field) / @mean * 1e6 }
+pub fn Magnet.ppm(self, field: Int) -> F64 { F64(field) / @one_ppm }
 
-pub fn Magnet.mean_tesla(self) -> F64 { @mean / femtoteslas_per_tesla }
+fn mean(field: [Int]) -> F64 { math.sum_of(field, value => F64(value)) / F64(field.size) }
+
+pub fn mean_tesla(field: [Int]) -> F64 { mean(field) / femtoteslas_per_tesla }
 
 // The plates that are in each pocket now.
 pub fn Magnet.present_counts(self) -> List<Int> { @pockets.map(pocket => pocket.plates) }

@@ -9,7 +9,7 @@ test "readings and effects are in femtoteslas" {
   expect magnet.measured == [1_000_002_000_000_000, 999_998_000_000_000]
   expect magnet.effects == [[-1_000_000_000, -37_037_037], [-37_037_037, -1_000_000_000]]
   expect magnet.present_counts() == [0, 3]
-  expect magnet.mean_tesla() == 1.0
+  expect mean_tesla(magnet.measured) == 1.0
   expect magnet.ppm(4_000_000_000).is_near(4.0, 1e-12)
 }
 
