@@ -2,6 +2,7 @@
 // Positions are in millimeters from the magnet's center, with z along the bore.
 
 import csv
+import system
 import vectors { Vec3 }
 
 // Every imaging magnet is well inside this range. A reading outside it is in MHz, mT or gauss by
@@ -25,6 +26,7 @@ pub data Pocket {
 pub type Error =
   | too_few_readings
   | no_pockets
+  | bad_cell(csv.RecordError)
   | overfull(line: Int)
   | repeated_pocket(line: Int, first_line: Int)
   | uneven_gradients(line: Int)
@@ -34,6 +36,7 @@ Error is Shown {
     match self {
       :too_few_readings => "a spread needs at least two readings"
       :no_pockets => "there are no pockets"
+      :bad_cell(e) => "line {e.line}: {e.column}: {system.unquoted_line("{e.message}")}"
       :overfull(line) => "line {line}: the pocket has more plates than its capacity"
       :repeated_pocket(line, first) => "line {line}: this pocket is already on line {first}"
       :uneven_gradients(line) => "line {line}: give a gradient for every pocket or for none"
@@ -62,7 +65,10 @@ fn each_row<T: csv.Csv + Owned, E>(text: Str, handle: fn(T, Int) fails E) {
   var reader = csv.named_reader(text, ',')
   reader.rename_columns(name => name.trim().lower_ascii())
   options = csv.RecordOptions { allow_missing: ["gradient_t_per_m"], trim_cells: true }
-  while reader.next() { handle(reader.decode<T>(options), reader.line) }
+  while reader.next() {
+    row = reader.decode<T>(options) catch e { fail Error.bad_cell(e) }
+    handle(row, reader.line)
+  }
 }
 
 pub fn parse_readings(text: Str) -> List<Reading> {

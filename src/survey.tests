@@ -23,7 +23,7 @@ test "readings that can't be right are refused" {
   expect readings_refusal("") == "a spread needs at least two readings"
   expect readings_refusal("{reading_columns}0,0,1,1.5") == "a spread needs at least two readings"
   expect readings_refusal("{reading_columns}0,0,1,1.5\n0,0,2,{each("0", "-1.5", "63.87")}")
-    == "field_t: must be from 0.001 to 50 tesla, on line 3"
+    == "line 3: field_t: must be from 0.001 to 50 tesla"
   expect readings_refusal("{reading_columns}0,0,1,1.5\n0,0,{each("nan", "inf", "1e999", "")},1.5")
     .contains("z_mm")
 }

@@ -1,0 +1,91 @@
+// These tests run the real main on a simulated machine.
+import server/scenarios { CommandResult, run_command }
+
+// With these plates, each one in a pocket takes 1 ppm from the reading beside it.
+const plates = "--plate-volume 6.283185 --saturation 2"
+
+fn with_files(scene: fn()) {
+  columns = "tray,pocket,x_mm,y_mm,z_mm,capacity,plates\n"
+  pockets = "{columns}A,1,200,0,0,10,0\nB,1,-200,0,0,10,3\n"
+  overfull = "{columns}A,1,200,0,0,10,11\n"
+  meters = "{columns}A,1,0.2,0,0,10,0\n"
+  files: [(Str, [u8])] = [
+    ("tilted", "x_mm,y_mm,z_mm,field_t\n100,0,0,1.000002\n-100,0,0,0.999998\n"),
+    ("even", "x_mm,y_mm,z_mm,field_t\n100,0,0,1\n-100,0,0,1\n"),
+    ("megahertz", "x_mm,y_mm,z_mm,field_t\n100,0,0,63.87\n-100,0,0,63.86\n"),
+    ("pockets", pockets),
+    ("overfull", overfull),
+    ("meters", meters),
+  ]
+
+  scenarios.run(main, autostart: false, files: files, scene)
+}
+
+fn refusal(message: Str) -> CommandResult {
+  CommandResult { exit_code: 1, stderr: "shim: {message}\n" }
+}
+
+test "it prints a plan" with scenarios {
+  expected = """
+    Change 2 pockets in 2 trays. Plates to add: 1, to remove: 3.
+
+    Tray A
+      pocket 1  add  1  (0 -> 1)
+
+    Tray B
+      pocket 1  remove  3  (3 -> 0)
+
+    Field at 2 readings         now  predicted
+      peak to peak (ppm)       4.00       0.15
+      rms (ppm)                2.00       0.07
+      mean (T)            1.0000000  1.0000010
+
+    Most pull on each tray, in newtons for each T/m of gradient (no gradients were given)
+      tray  plates  iron (kg)  pull now  pull after
+      A          1      0.000       0.0         0.0
+      B          0      0.000       0.0         0.0
+
+    """
+
+  with_files(() => {
+    expect run_command("tilted pockets {plates} --rework-price 0")
+      == CommandResult { stdout: expected }
+  })
+}
+
+test "the prices decide what's worth doing" with scenarios {
+  with_files(() => {
+    command = "tilted pockets {plates}"
+    expect run_command(command).stdout.starts_with("Change 1 pocket in 1 tray. Plates to add: 4,")
+    expect run_command("{command} --iron-price 1e5").stdout.contains("to add: 0, to remove: 3.")
+    expect run_command("{command} --rework-price 4").stdout.starts_with("Leave the trays alone")
+  })
+}
+
+test "an even field is left alone" with scenarios {
+  with_files(() => {
+    outcome = run_command("even pockets {plates}")
+    expect outcome.exit_code == 0 and outcome.stdout.starts_with("Leave the trays alone")
+  })
+}
+
+test "bad files give a reason and no plan" with scenarios {
+  with_files(() => {
+    expect run_command("absent pockets {plates}") == refusal(`"absent": no such file or folder`)
+    expect run_command("megahertz pockets {plates}")
+      == refusal("megahertz: line 2: field_t: must be from 0.001 to 50 tesla")
+    expect run_command("tilted overfull {plates}")
+      == refusal("overfull: line 2: the pocket has more plates than its capacity")
+    expect run_command("tilted meters {plates}")
+      == refusal("tray A, pocket 1 is inside the sphere of readings: check the units")
+  })
+}
+
+test "bad options are refused" with scenarios {
+  with_files(() => {
+    for options in ["", "--plate-volume 0", "--plate-volume nan", "{plates} --iron-price -1"] {
+      outcome = run_command("tilted pockets {options}")
+      expect outcome.exit_code == 2 and outcome.stdout == ""
+    }
+  })
+}
