@@ -26,6 +26,7 @@ pub data Pocket {
 pub type Error =
   | too_few_readings
   | no_pockets
+  | bad_csv(csv.ParseError)
   | bad_cell(csv.RecordError)
   | overfull(line: Int)
   | repeated_pocket(line: Int, first_line: Int)
@@ -36,6 +37,7 @@ Error is Shown {
     match self {
       :too_few_readings => "a spread needs at least two readings"
       :no_pockets => "there are no pockets"
+      :bad_csv(e) => "line {e.line}: {e.kind.message()}"
       :bad_cell(e) => "line {e.line}: {e.column}: {system.unquoted_line("{e.message}")}"
       :overfull(line) => "line {line}: the pocket has more plates than its capacity"
       :repeated_pocket(line, first) => "line {line}: this pocket is already on line {first}"
@@ -62,10 +64,13 @@ PocketRow is csv.Csv
 
 // Passes each row to `handle`, with its line number.
 fn each_row<T: csv.Csv + Owned, E>(text: Str, handle: fn(T, Int) fails E) {
-  var reader = csv.named_reader(text, ',')
-  reader.rename_columns(name => name.trim().lower_ascii())
+  var reader = csv.named_reader(text, ',') catch e { fail Error.bad_csv(e) }
+  reader.rename_columns(name => name.trim().lower_ascii()) catch e { fail Error.bad_csv(e) }
   options = csv.RecordOptions { allow_missing: ["gradient_t_per_m"], trim_cells: true }
-  while reader.next() {
+  loop {
+    has_row = reader.next() catch e { fail Error.bad_csv(e) }
+    if not has_row { return }
+
     row = reader.decode<T>(options) catch e { fail Error.bad_cell(e) }
     handle(row, reader.line)
   }

@@ -57,3 +57,5 @@ test "the plates in a pocket have to be given, as a whole number" {
   expect pockets_refusal("{pocket_columns}A,1,350,0,0,9,{each("-1", "1.5", "")}").contains("plates")
   expect pockets_refusal("tray,pocket,x_mm,y_mm,z_mm,capacity\nA,1,350,0,0,9").contains("plates")
 }
+
+expect readings_refusal("{reading_columns}0,0,1,\"1.5") == "line 2: a quote isn't closed"
