@@ -8,7 +8,7 @@ import math
 import ./magnet { Magnet }
 import ./plan { spread }
 import ./prices { Prices }
-import ./simplex { Constraint, Solver, Variable }
+import ./simplex { Solver, Variable }
 
 // Even free plates cost a little, so that ties go to the smaller change.
 const least_cost = 1e-6
@@ -37,11 +37,18 @@ pub type Relaxation {
 pub fn Relaxation.new(magnet: Magnet, prices: Prices, earlier: List<F64>? = none) -> Relaxation {
   unit = max(spread(magnet.measured), 1)
   levers = useful_levers(magnet, prices, earlier, unit)
-  var variables =
-    levers.map(lever => Variable { cost: lever.cost, high: F64(lever.room) * lever.strength })
+  var variables = levers.map(lever => {
+    effect = magnet.effects[lever.pocket]
+    coefficients = both_ways(effect, lever.direction * spread(effect))
+    Variable { cost: lever.cost, high: F64(lever.room) * lever.strength, coefficients }
+  })
 
-  variables.grow_by(2, Variable { cost: 1.0, high: F64.infinity() })
-  solver = Solver(variables, constraints(magnet, levers, unit))
+  zeros = List.filled(magnet.measured.size, 0.0)
+  minus_ones = List.filled(magnet.measured.size, -1.0)
+  variables.push(Variable { cost: 1.0, high: F64.infinity(), coefficients: minus_ones + zeros })
+  variables.push(Variable { cost: 1.0, high: F64.infinity(), coefficients: zeros + minus_ones })
+
+  solver = Solver(variables, both_ways(magnet.measured, -unit))
   var relaxation = Relaxation { magnet, levers, solver }
   relaxation.solve()
   relaxation
@@ -71,28 +78,12 @@ fn useful_levers(magnet: Magnet, prices: Prices, earlier: List<F64>?, unit: Int)
   levers
 }
 
-// For each reading, one constraint from above and one from below.
-fn constraints(magnet: Magnet, levers: [Lever], unit: Int) -> List<Constraint> {
-  effects = levers.map(lever => {
-    effect = magnet.effects[lever.pocket]
-    centered(effect, lever.direction * spread(effect))
-  })
-
-  var all = List<Constraint>()
-  for reading, offset in centered(magnet.measured, unit) {
-    rates = effects.map(effect => effect[reading])
-    all.push(Constraint { coefficients: rates + [-1.0, 0.0], limit: -offset })
-    all.push(Constraint { coefficients: rates.map(rate => -rate) + [0.0, -1.0], limit: offset })
-  }
-
-  all
-}
-
-// How far each value is from the mean, as a multiple of `unit`.
-fn centered(field: [Int], unit: Int) -> List<F64> {
+// How far each value is above the mean, and then how far each is below it, as multiples of `unit`.
+// The constraints are in that order.
+fn both_ways(field: [Int], unit: Int) -> List<F64> {
   offsets = field.map(value => F64(value - field[0]) / F64(unit))
   mean = math.sum(offsets) / F64(offsets.size)
-  offsets.map(offset => offset - mean)
+  offsets.map(offset => offset - mean) + offsets.map(offset => mean - offset)
 }
 
 fn Relaxation.solve(edit self) {

@@ -18,10 +18,11 @@ const max_pivots_per_variable = 200
 
 // A variable runs from 0 to `high`, which may be infinite. No cost is negative, so with every
 // variable at 0 the total is as low as it can be, which is the start that the dual method needs.
-pub data Variable { cost: F64, high: F64 } where cost >= 0.0, high >= 0.0
-
-// The dot product of the coefficients and the variables may be at most `limit`.
-pub data Constraint { coefficients: List<F64>, limit: F64 }
+pub data Variable {
+  cost: F64,
+  high: F64,
+  coefficients: List<F64>,  // What it's multiplied by in each constraint.
+} where cost >= 0.0, high >= 0.0
 
 pub type Failure = infeasible | stalled
 
@@ -32,15 +33,16 @@ type Quantity { value: F64, low: F64, high: F64, is_in_tableau: Bool }
 type Row { basic: Size, rates: List<F64> }
 
 pub type Solver {
-  constraints: List<Constraint>,
+  variables: List<Variable>,
   quantities: List<Quantity>,  // The variables, and then the constraints.
   columns: List<Size>,         // The quantities that are held at a bound, as many as the variables.
   costs: List<F64>,            // How fast the total changes with each column.
   rows: List<Row> = [],
 }
 
-pub fn Solver.new(variables: [Variable], take constraints: List<Constraint>) -> Solver {
-  require constraints.all(constraint => constraint.coefficients.size == variables.size)
+// Each constraint says that a sum of multiples of the variables is at most its limit.
+pub fn Solver.new(take variables: List<Variable>, limits: [F64]) -> Solver {
+  require variables.all(variable => variable.coefficients.size == limits.size)
 
   var quantities = variables.map(variable => Quantity {
     value: 0.0,
@@ -49,16 +51,16 @@ pub fn Solver.new(variables: [Variable], take constraints: List<Constraint>) -> 
     is_in_tableau: true,
   })
 
-  for constraint in constraints {
+  for limit in limits {
     low = -F64.infinity()
-    quantities.push(Quantity { value: 0.0, low, high: constraint.limit, is_in_tableau: false })
+    quantities.push(Quantity { value: 0.0, low, high: limit, is_in_tableau: false })
   }
 
   Solver {
-    constraints,
     quantities,
     columns: List.filled_by(variables.size, variable => variable),
     costs: variables.map(variable => variable.cost),
+    variables,
   }
 }
 
@@ -72,7 +74,7 @@ pub fn Solver.solve(edit self) -> List<F64> {
       @repair(row)
     }
 
-    values = @quantities[..@columns.size].map(quantity => quantity.value)
+    values = @quantities[..@variables.size].map(quantity => quantity.value)
     broken = @broken_constraints(values)
     if broken.is_empty() { return values }
 
@@ -86,7 +88,7 @@ pub fn Solver.solve(edit self) -> List<F64> {
 
 // Holds a variable at `value` in every later solve.
 pub fn Solver.fix(edit self, variable: Size, value: F64) {
-  require variable < @columns.size
+  require variable < @variables.size
 
   if @columns.find(variable) is some(column) {
     @move_column(column, value - @value_of(variable))
@@ -103,36 +105,40 @@ fn Quantity.nearest_allowed(self) -> F64 { @value.clamp(@low, @high) }
 
 // The constraints outside the tableau that `values` break, with their left sides, worst first.
 fn Solver.broken_constraints(self, values: [F64]) -> List<(Size, F64)> {
-  var broken = List<(Size, F64)>()
-  for at, constraint in @constraints {
-    if @quantities[values.size + at].is_in_tableau { continue }
-    value = math.dot(constraint.coefficients, values)
-    if value > constraint.limit + bound_tolerance { broken.push((at, value)) }
+  // Most variables are 0, which is why coefficients are stored by variable.
+  constraints = @quantities[values.size..]
+  var sums = List.filled(constraints.size, 0.0)
+  for at, value in values {
+    if value != 0.0 { add_multiple(edit sums, value, @variables[at].coefficients) }
   }
 
-  broken.sort_by(((at, value)) => @constraints[at].limit - value)
+  var broken = List<(Size, F64)>()
+  for at, constraint in constraints {
+    if constraint.is_in_tableau { continue }
+    if sums[at] > constraint.high + bound_tolerance { broken.push((at, sums[at])) }
+  }
+
+  broken.sort_by(((at, sum)) => constraints[at].high - sum)
   broken
 }
 
 // A constraint that's basic isn't holding anything back, so the optimum stays without it.
 fn Solver.drop_slack_rows(edit self) {
-  variable_count = @columns.size
   for row in @rows {
-    if row.basic >= variable_count { @quantities[row.basic].is_in_tableau = false }
+    if row.basic >= @variables.size { @quantities[row.basic].is_in_tableau = false }
   }
 
-  @rows.retain(row => row.basic < variable_count)
+  @rows.retain(row => row.basic < @variables.size)
 }
 
 fn Solver.add_row(edit self, constraint: Size, value: F64) {
-  variable_count = @columns.size
-  coefficients = @constraints[constraint].coefficients
-  var rates = @columns.map(held => if held < variable_count { coefficients[held] } else { 0.0 })
+  coefficients = @variables.map(variable => variable.coefficients[constraint])
+  var rates = @columns.map(held => if held < @variables.size { coefficients[held] } else { 0.0 })
   for row in @rows {
-    if row.basic < variable_count { add_multiple(edit rates, coefficients[row.basic], row.rates) }
+    if row.basic < @variables.size { add_multiple(edit rates, coefficients[row.basic], row.rates) }
   }
 
-  basic = variable_count + constraint
+  basic = @variables.size + constraint
   @quantities[basic].value = value
   @quantities[basic].is_in_tableau = true
   @rows.push(Row { basic, rates })

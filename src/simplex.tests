@@ -1,14 +1,12 @@
-fn at_least(a: F64, b: F64, total: F64) -> Constraint {
-  Constraint { coefficients: [-a, -b], limit: -total }
-}
-
 fn is_close(values: [F64], expected: [F64]) -> Bool {
   values.size == expected.size and (every at, value in values { value.is_near(expected[at], 1e-9) })
 }
 
+// Minimizes 2x + 3y, where x + y >= 4 and x + 3y >= 6.
 fn diet(high: F64) -> Solver {
-  variables = [Variable { cost: 2.0, high }, Variable { cost: 3.0, high }]
-  Solver(variables, [at_least(1.0, 1.0, 4.0), at_least(1.0, 3.0, 6.0)])
+  x = Variable { cost: 2.0, high, coefficients: [-1.0, -1.0] }
+  y = Variable { cost: 3.0, high, coefficients: [-1.0, -3.0] }
+  Solver([x, y], [-4.0, -6.0])
 }
 
 test "the optimum is where two constraints meet, or at a bound" {
@@ -53,14 +51,13 @@ test "it agrees with trying every corner" (
   highs: [Amount; 2],
   lines: [Line; 4],
 ) {
-  var solver = Solver(
-    List.filled_by(2, at => Variable { cost: F64(costs[at]), high: F64(highs[at]) }),
-    lines.map(line => Constraint {
-      coefficients: [F64(line.a), F64(line.b)],
-      limit: F64(line.limit),
-    }),
-  )
+  variables = List.filled_by(2, at => Variable {
+    cost: F64(costs[at]),
+    high: F64(highs[at]),
+    coefficients: lines.map(line => F64(if at == 0 { line.a } else { line.b })),
+  })
 
+  var solver = Solver(variables, lines.map(line => F64(line.limit)))
   var edges: List<(Int, Int, Int)> = [(-1, 0, 0), (0, -1, 0), (1, 0, highs[0]), (0, 1, highs[1])]
   for line in lines { edges.push((line.a, line.b, line.limit)) }
 
@@ -79,11 +76,12 @@ test "it agrees with trying every corner" (
 // Each variable is needed by its own constraint, and they don't all fit in one round of rows.
 test "constraints that were left out of the tableau are still met" {
   size = 3 * rows_per_round
-  constraints = List.filled_by(size, needed => Constraint {
-    coefficients: List.filled_by(size, at => if at == needed { -1.0 } else { 0.0 }),
-    limit: -F64(needed),
+  variables = List.filled_by(size, own => Variable {
+    cost: 1.0,
+    high: 1000.0,
+    coefficients: List.filled_by(size, at => if at == own { -1.0 } else { 0.0 }),
   })
 
-  var solver = Solver(List.filled(size, Variable { cost: 1.0, high: 1000.0 }), constraints)
+  var solver = Solver(variables, List.filled_by(size, at => -F64(at)))
   expect is_close(solver.solve(), List.filled_by(size, at => F64(at)))
 }
