@@ -7,7 +7,8 @@
   pocket's gradient, from the magnet's maker. Without it, the pull is given as an upper bound for
   each T/m of gradient.
 - **How much evenness are iron and rework worth?** The spec says only "little". Each has a price
-  in ppm that the physicist can set, and the default prices are a guess.
+  in ppm that the physicist can set, and the default prices are a guess. Rework is counted in
+  pockets opened, and not in trays drawn out.
 
 ## Rules that must always hold
 1. Every pocket ends up with a whole number of plates, from none up to its capacity.
@@ -17,3 +18,18 @@
    program's fractions.
 4. I'm only told to touch the trays if the predicted spread is less than the present one.
 5. A file that can't describe a magnet is refused with the reason, and gives no plan.
+
+## Other rules
+- A change that evens the field by less than its price isn't made.
+- Only added iron has a price. Taking iron out earns nothing, so a plan never gives up evenness just
+  to empty a pocket that it would otherwise leave shut.
+- Both columns of ppm are relative to the mean of the readings. The plan doesn't try to keep that
+  mean, and prints the new one.
+- The plates and iron in the table of pulls are those after the change. Iron weighs 7.87 g/cm³.
+- Trays and pockets are printed in the order of the pockets file. Their names are case-sensitive.
+- Column names may be in any order and case, other columns are ignored, and cells are trimmed.
+- These are refused: fewer than two readings, no pockets, a pocket that's listed twice or is
+  overfull, and gradients for only some pockets.
+- These are refused as mistakes of units: a reading outside 0.001 to 50 T, a pocket that's no
+  further from the center than some reading, and pockets that when full would move a reading by over
+  1,000 T.
