@@ -2,10 +2,9 @@
 
 ## Open questions
 - **Where does the pull on a tray come from?** It depends on the field's gradient at the pockets,
-  and readings on a sphere can't give that: the field there is even by design, so carrying it out
-  to the pockets would understate the pull many times over. So the pockets file may give each
-  pocket's gradient, from the magnet's maker. Without it, the pull is given as an upper bound for
-  each T/m of gradient.
+  and readings on a sphere can't give that: the field there is even by design, and says little
+  about the field out by the coils. So the pockets file may give each pocket's gradient, from the
+  magnet's maker. Without it, the pull is given as an upper bound for each T/m of gradient.
 - **How much evenness are iron and rework worth?** The spec says only "little". Each has a price
   in ppm that the physicist can set, and the default prices are a guess. Rework is counted in
   pockets opened, and not in trays drawn out.
@@ -21,8 +20,7 @@
 
 ## Other rules
 - A change that evens the field by less than its price isn't made.
-- Only added iron has a price. Taking iron out earns nothing, so a plan never gives up evenness just
-  to empty a pocket that it would otherwise leave shut.
+- Only added iron has a price. Taking iron out earns nothing by itself.
 - Both columns of ppm are relative to the mean of the readings. The plan doesn't try to keep that
   mean, and prints the new one.
 - The plates and iron in the table of pulls are those after the change. Iron weighs 7.87 g/cm³.
