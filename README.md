@@ -64,13 +64,13 @@ other gradients, and can be pulled much harder.
 
 ## How far to trust it
 Proved, for any plan:
+- Every pocket ends up with a whole number of plates within its capacity. Rounding and refining
+  never propose a count that doesn't fit, whatever the solver answers.
 - No instruction removes a plate that isn't there or adds one that won't fit, and the instructions
   lead to exactly the plan's counts.
 - The predicted field is the readings plus the effects of those whole plates. Working out one
   plate's effect is only tested.
 - The trays are left alone unless the predicted spread is less than the present one.
-
-Checked on every run: that the counts from the search are within each pocket's capacity.
 
 Only tested: reading the files and refusing bad ones, the solver and how good its plans are, the
 pull, and the report's wording and figures. The scripts in test/, which need Python 3, follow the

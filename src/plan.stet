@@ -10,8 +10,7 @@ pub type Plan {
   pub readonly field: List<Int>,   // The field at each reading afterward.
 }
   // Every pocket holds a whole number of plates within its capacity.
-  claim @counts.size == @magnet.pockets.size
-  claim every at, count in @counts { 0 <= count <= @magnet.pockets[at].capacity }
+  claim fits(@magnet, @counts)
 
   // The prediction is for those very counts.
   claim @field.size == @magnet.measured.size
@@ -19,6 +18,11 @@ pub type Plan {
 
   // The trays are left alone unless the field gets more even.
   claim changes_nothing(@magnet, @counts) or is_more_even(@field, @magnet.measured)
+
+pub spec fn fits(magnet: Magnet, counts: [Int]) -> Bool {
+  counts.size == magnet.pockets.size
+    and every at, count in counts { 0 <= count <= magnet.pockets[at].capacity }
+}
 
 // The readings were taken with the present plates in place, so only the differences count.
 spec fn field_with(magnet: Magnet, counts: [Int], reading: Int) -> Int {
@@ -80,8 +84,7 @@ fn predict_one(magnet: Magnet, counts: [Int], reading: Size) -> Int {
 
 // Adopts the proposed counts if they beat the present field, and otherwise changes nothing.
 pub fn Plan.new(magnet: Magnet, proposed: [Int]) -> Plan {
-  require proposed.size == magnet.pockets.size
-  require every at, count in proposed { 0 <= count <= magnet.pockets[at].capacity }
+  proved require fits(magnet, proposed)
   claim identical(result.magnet, magnet)
   claim if is_more_even(predict(magnet, proposed), magnet.measured) {
     result.counts == proposed

@@ -1,7 +1,7 @@
 // Improves whole counts by small moves, for as long as one lowers the total price.
 
 import ./magnet { Magnet }
-import ./plan { predict, spread }
+import ./plan { fits, predict, spread }
 import ./prices { Prices }
 
 // A move has to gain this many ppm, so that the search doesn't creep on by gains nobody could
@@ -23,8 +23,12 @@ type Search {
   spread: F64 = 0.0,       // in ppm
   order: List<Size> = [],  // The readings, from the extremes inward.
 }
+  claim fits(@magnet, @counts)
 
 pub fn refine(magnet: Magnet, prices: Prices, take counts: List<Int>) -> List<Int> {
+  proved require fits(magnet, counts)
+  claim fits(magnet, result)
+
   var search = Search { magnet, prices, field: predict(magnet, counts), counts }
   search.review_field()
   for _ in 0..max_passes {
@@ -74,6 +78,10 @@ fn Search.try_pairs(edit self) -> Bool {
 
 // Makes the moves, which are in different pockets, if they fit and lower the total.
 fn Search.try_moves(edit self, moves: [Move]) -> Bool {
+  proved require every i in 0..moves.size {
+    every j in 0..i { moves[i].pocket != moves[j].pocket }
+  }
+
   var allowed_spread = @spread - least_gain
   for move in moves {
     pocket = @magnet.pockets[move.pocket]

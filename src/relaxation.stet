@@ -6,7 +6,7 @@
 
 import math
 import ./magnet { Magnet }
-import ./plan { spread }
+import ./plan { fits, spread }
 import ./prices { Prices }
 import ./simplex { Solver, Variable }
 
@@ -35,6 +35,8 @@ pub type Relaxation {
 // The price of opening a pocket isn't linear, so it's shared among the plates that are expected to
 // move there. Those come from the `earlier` solve's changes, or with none, are all that could move.
 pub fn Relaxation.new(magnet: Magnet, prices: Prices, earlier: List<F64>? = none) -> Relaxation {
+  claim if succeeds { identical(result.magnet, magnet) }
+
   unit = max(spread(magnet.measured), 1)
   levers = useful_levers(magnet, prices, earlier, unit)
   var variables = levers.map(lever => {
@@ -97,6 +99,8 @@ fn Relaxation.solve(edit self) {
 // Returns a whole count for each pocket. Rounding them all at once would add their errors up. So it
 // rounds the strongest pocket and solves again, which lets the others make up for it, and so on.
 pub fn Relaxation.round(edit self) -> List<Int> {
+  claim if succeeds { fits(old @magnet, result) }
+
   var is_fixed = List.filled(@changes.size, false)
   while @strongest_fraction(is_fixed) is some(pocket) {
     change = @whole_change(pocket)

@@ -11,6 +11,8 @@ import ./relaxation { Relaxation }
 const max_solves = 4
 
 pub fn find_plan(magnet: Magnet, prices: Prices) -> Plan {
+  claim if succeeds { identical(result.magnet, magnet) }
+
   // This one is never dearer than doing nothing, and is often the best for a small touch-up.
   var candidates: List<List<Int>> = [refine(magnet, prices, magnet.present_counts())]
 
