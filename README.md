@@ -64,6 +64,9 @@ other gradients, and can be pulled much harder.
 
 ## How far to trust it
 Proved, for any plan:
+- The printed plan is for the two files, the plate and the prices on the command line. Its magnet
+  has every pocket and reading that was parsed, unchanged and in order, and each pocket's effect on
+  each reading comes from those two positions. The command exits with 0 only after printing it.
 - Every pocket ends up with a whole number of plates within its capacity. Rounding and refining
   never propose a count that doesn't fit, whatever the solver answers.
 - No instruction removes a plate that isn't there or adds one that won't fit, and the instructions

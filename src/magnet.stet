@@ -21,6 +21,23 @@ pub type Magnet {
   claim @measured.size >= 2 and @effects.size == @pockets.size
   claim every effect in @effects { effect.size == @measured.size }
 
+// No pocket or reading is lost, changed or moved, and each effect is that of its own pocket on its
+// own reading.
+pub spec fn Magnet.is_made_from(self, readings: [Reading], pockets: [Pocket]) -> Bool {
+  identical(@pockets, pockets)
+    and @measured.size == readings.size
+    and (every at, reading in readings { is_rounded(@measured[at], reading.field) })
+    and every at, pocket in pockets {
+      every index, reading in readings {
+        is_rounded(@effects[at][index], @plate.field_at(reading.position - pocket.position))
+      }
+    }
+}
+
+spec fn is_rounded(femtoteslas: Int, tesla: F64) -> Bool {
+  (tesla * 1e15).round().to_int() == femtoteslas
+}
+
 pub type Error = inside_sphere(Pocket) | too_strong
 
 Error is Shown {
@@ -35,6 +52,13 @@ Error is Shown {
 
 pub fn Magnet.new(readings: [Reading], take pockets: List<Pocket>, plate: Plate) -> Magnet {
   require readings.size >= 2
+  claim if succeeds {
+    identical(result.plate, plate) and result.is_made_from(readings, old pockets)
+  }
+
+  claim (fails :inside_sphere(_)) == any pocket in old pockets {
+    any reading in readings { reading.position.length() >= pocket.position.length() }
+  }
 
   for pocket in pockets {
     if readings.any(reading => reading.position.length() >= pocket.position.length()) {

@@ -5,7 +5,7 @@ import ./plate { Plate, Positive }
 import ./prices { Price, Prices }
 import ./report { report }
 import ./search { find_plan }
-import ./survey
+import ./survey { Pocket, Reading }
 
 // Chooses how many iron plates go in each pocket of an imaging magnet, to even out its field.
 data Options {
@@ -29,6 +29,26 @@ Options is cli.Cli {
   rework_price as "--rework-price PPM"
 }
 
+// Whatever is printed is the report of the plan for the command line's magnet and prices.
+claim before io.write_stdout(printed) {
+  any cli.read<Options>(_, _, _, _, _) returned options {
+    any read_magnet(given) returned magnet {
+      any find_plan(_, prices) returned plan {
+        any report(reported) returned text {
+          identical(given, options)
+            and prices.iron == options.iron_price
+            and prices.rework == options.rework_price
+            and identical(plan.magnet, magnet)
+            and identical(reported, plan)
+            and printed == text.bytes
+        }
+      }
+    }
+  }
+}
+
+claim never uses Stdout except [io.write_stdout, cli.read, cli.report]
+
 // A reason to give no plan.
 type Refusal { message: LogLine }
 
@@ -36,17 +56,49 @@ fn read_text(path: Path) -> Text {
   io.read_text(path) catch e { fail Refusal { message: "{e}" } }
 }
 
+fn read_readings(file: cli.File) -> List<Reading> {
+  claim if succeeds {
+    any io.read_text(path, _) returned text {
+      any survey.parse_readings(parsed) returned readings {
+        path == file.path() and parsed == text and identical(result, readings)
+      }
+    }
+  }
+
+  text = read_text(file.path())
+  survey.parse_readings(text) catch e { fail Refusal { message: "{file}: {e}" } }
+}
+
+fn read_pockets(file: cli.File) -> List<Pocket> {
+  claim if succeeds {
+    any io.read_text(path, _) returned text {
+      any survey.parse_pockets(parsed) returned pockets {
+        path == file.path() and parsed == text and identical(result, pockets)
+      }
+    }
+  }
+
+  text = read_text(file.path())
+  survey.parse_pockets(text) catch e { fail Refusal { message: "{file}: {e}" } }
+}
+
 fn read_magnet(options: Options) -> Magnet {
-  readings_text = read_text(options.readings.path())
-  readings = survey.parse_readings(readings_text) catch e {
-    fail Refusal { message: "{options.readings}: {e}" }
+  claim if succeeds {
+    any read_readings(readings_file) returned readings {
+      any read_pockets(pockets_file) returned pockets {
+        readings_file.path() == options.readings.path()
+          and pockets_file.path() == options.pockets.path()
+          and result.is_made_from(readings, pockets)
+      }
+    }
   }
 
-  pockets_text = read_text(options.pockets.path())
-  pockets = survey.parse_pockets(pockets_text) catch e {
-    fail Refusal { message: "{options.pockets}: {e}" }
+  claim if succeeds {
+    result.plate.volume == options.plate_volume and result.plate.saturation == options.saturation
   }
 
+  readings = read_readings(options.readings)
+  pockets = read_pockets(options.pockets)
   plate = Plate { volume: options.plate_volume, saturation: options.saturation }
   Magnet(readings, pockets, plate) catch e { fail Refusal { message: "{e}" } }
 }
@@ -63,6 +115,9 @@ fn run(options: Options) {
 }
 
 fn main() -> u8 {
+  claim io.write_stdout.calls.size <= 1
+  claim (result == 0) == (io.write_stdout returned _)
+
   options = cli.read<Options>("shim") catch e { return cli.report(e) }
   run(options) catch refusal { return io.report(1, "shim: {refusal.message}") }
   0
