@@ -64,6 +64,9 @@ other gradients, and can be pulled much harder.
 
 ## How far to trust it
 Proved, for any plan:
+- Each row that's decoded becomes one reading or pocket, with that row's values. No two pockets have
+  the same tray and name, and all have a gradient or none does. Splitting the CSV into rows and
+  decoding their cells is only tested.
 - The printed plan is for the two files, the plate and the prices on the command line. Its magnet
   has every pocket and reading that was parsed, unchanged and in order, and each pocket's effect on
   each reading comes from those two positions. The command exits with 0 only after printing it.

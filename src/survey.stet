@@ -76,8 +76,21 @@ fn each_row<T: csv.Csv + Owned, E>(text: Str, handle: fn(T, Int) fails E) {
   }
 }
 
+spec fn is_reading_of(reading: Reading, row: ReadingRow) -> Bool {
+  identical(reading.position, vectors.vec3(row.x_mm, row.y_mm, row.z_mm))
+    and reading.field == row.field_t
+}
+
 pub fn parse_readings(text: Str) -> List<Reading> {
   claim if succeeds { result.size >= 2 }
+
+  // Each decoded row gives one reading, in the file's order.
+  claim if succeeds {
+    result.size == csv.Reader.decode<ReadingRow>.calls.size
+      and every at, call in csv.Reader.decode<ReadingRow>.calls {
+        call.result is some(row) and is_reading_of(result[at], row)
+      }
+  }
 
   var readings = List<Reading>()
   each_row(text, (row: ReadingRow, _line: Int) => {
@@ -89,13 +102,49 @@ pub fn parse_readings(text: Str) -> List<Reading> {
   readings
 }
 
+spec fn is_pocket_of(pocket: Pocket, row: PocketRow) -> Bool {
+  pocket.tray == row.tray
+    and pocket.name == row.pocket
+    and identical(pocket.position, vectors.vec3(row.x_mm, row.y_mm, row.z_mm))
+    and pocket.capacity == row.capacity
+    and pocket.plates == row.plates
+    and identical(pocket.gradient, row.gradient_t_per_m)
+}
+
+// A tray's name and a pocket's name pick out one pocket.
+spec fn has_no_repeats(pockets: [Pocket]) -> Bool {
+  every i, one in pockets {
+    every j, other in pockets { i == j or one.tray != other.tray or one.name != other.name }
+  }
+}
+
+spec fn has_even_gradients(pockets: [Pocket]) -> Bool {
+  every pocket in pockets { (pocket.gradient is none) == (pockets[0].gradient is none) }
+}
+
 pub fn parse_pockets(text: Str) -> List<Pocket> {
+  claim if succeeds {
+    result.size >= 1 and has_no_repeats(result) and has_even_gradients(result)
+  }
+
+  // Each decoded row gives one pocket, in the file's order.
+  claim if succeeds {
+    result.size == csv.Reader.decode<PocketRow>.calls.size
+      and every at, call in csv.Reader.decode<PocketRow>.calls {
+        call.result is some(row) and is_pocket_of(result[at], row)
+      }
+  }
+
   var pockets = List<Pocket>(), first_lines = Map<(Text, Text), Int>()
   each_row(text, (row: PocketRow, line: Int) => {
+    invariant has_no_repeats(pockets) and has_even_gradients(pockets)
+    invariant every pocket in pockets { first_lines.has((pocket.tray, pocket.name)) }
+
     if row.plates > row.capacity { fail Error.overfull(line) }
 
-    first_line = first_lines.get_or_insert((row.tray, row.pocket), line)
-    if first_line != line { fail Error.repeated_pocket(line, first_line) }
+    key = (row.tray, row.pocket)
+    if first_lines.get(key) is some(first_line) { fail Error.repeated_pocket(line, first_line) }
+    first_lines[key] = line
 
     // A tray's pull would be understated if some of its pockets were left out of it.
     gradient = row.gradient_t_per_m

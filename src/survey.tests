@@ -59,3 +59,52 @@ test "the plates in a pocket have to be given, as a whole number" {
 }
 
 expect readings_refusal("{reading_columns}0,0,1,\"1.5") == "line 2: a quote isn't closed"
+
+test "a column can't be given twice, in any case" {
+  expect pockets_refusal("{each("plates", "Plates")},{pocket_columns}1,A,1,350,0,0,9,0")
+    .starts_with("line 1: ")
+}
+
+test "a pocket that's listed twice is refused, whatever ends the lines" {
+  end = each("\n", "\r\n", "\n\n")
+  expect parse_pockets(
+    "{pocket_columns}A,1,350,0,0,9,0{end}A,1,0,350,0,9,0"
+  ) fails :repeated_pocket(_, 2)
+}
+
+data Row { tray: u8, x: i16, y: i16, z: i16, plates: u8, room: u8, after_blank_line: Bool }
+
+test "every row of both files is read, in order" (rows: List<Row>, ends_with_newline: Bool) {
+  var readings_text = "z_mm,field_t,x_mm,y_mm", readings = List<Reading>()
+  var pockets_text = "plates,z_mm,pocket,y_mm,capacity,x_mm,tray", pockets = List<Pocket>()
+  for at, row in rows {
+    gap = if row.after_blank_line { "\n\n" } else { "\n" }
+    position = vectors.vec3(F64(row.x), F64(row.y), F64(row.z))
+    field = 1.5 + F64(row.tray) / 1024.0
+    readings_text.add("{gap}{row.z},{field},{row.x},{row.y}")
+    readings.push(Reading { position, field })
+
+    capacity = Int(row.plates) + row.room
+    pockets_text.add("{gap}{row.plates},{row.z},{at},{row.y},{capacity},{row.x},{row.tray}")
+    pockets.push(Pocket {
+      tray: "{row.tray}",
+      name: "{at}",
+      position,
+      capacity,
+      plates: row.plates,
+    })
+  }
+
+  end = if ends_with_newline { "\n" } else { "" }
+  if rows.size >= 2 {
+    expect parse_readings(readings_text + end) == readings
+  } else {
+    expect parse_readings(readings_text + end) fails :too_few_readings
+  }
+
+  if rows.size >= 1 {
+    expect parse_pockets(pockets_text + end) == pockets
+  } else {
+    expect parse_pockets(pockets_text + end) fails :no_pockets
+  }
+}
