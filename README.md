@@ -74,6 +74,11 @@ Proved, for any plan:
   never propose a count that doesn't fit, whatever the solver answers.
 - No instruction removes a plate that isn't there or adds one that won't fit, and the instructions
   lead to exactly the plan's counts.
+- Each tray is listed once, with each of its changed pockets once and no other. The cells of a
+  pocket's line give its name and the instruction that leads to its count. Laying those cells out
+  under the tray's heading is only tested.
+- A tray's plates and pull are sums over all of its pockets, and the pull after is that of the
+  plan's whole plates. One plate's pull, adding the forces and printing them are only tested.
 - The predicted field is the readings plus the effects of those whole plates. Working out one
   plate's effect is only tested.
 - The trays are left alone unless the predicted spread is less than the present one.

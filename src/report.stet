@@ -5,59 +5,77 @@ import printf
 import unicode
 import ./magnet { Magnet, mean_tesla }
 import ./plan { Plan, spread }
-
-// A tray's pockets, as indexes into the magnet's.
-type Tray { name: Text, pockets: List<Size> }
+import ./survey { Pocket }
+import ./trays { Tray, lists_its_changes, trays_of }
 
 pub fn report(plan: Plan) -> Text {
-  trays = trays_of(plan.magnet)
-  [changes(plan, trays), evenness(plan), pulls(plan, trays)].join("\n")
-}
-
-// Trays and pockets keep the order of the pockets file.
-fn trays_of(magnet: Magnet) -> List<Tray> {
-  var by_name = Map<Text, List<Size>>()
-  for at, pocket in magnet.pockets { by_name.get_or_insert(pocket.tray, []).push(at) }
-  by_name.map((name, pockets) => Tray { name, pockets })
+  trays = trays_of(plan)
+  [changes(plan, trays), evenness(plan), pulls(plan.magnet, trays)].join("\n")
 }
 
 fn changes(plan: Plan, trays: [Tray]) -> Text {
-  var sections = List<Text>(), opened = 0, added: i128 = 0, removed: i128 = 0
-  for tray in trays {
-    var rows = List<List<Text>>()
-    for at in tray.pockets {
-      (verb, plates) = match plan.instruction(at) {
-        :leave => continue
-        :add(plates) => {
-          added += plates
-          ("add", plates)
-        }
-        :remove(plates) => {
-          removed += plates
-          ("remove", plates)
-        }
-      }
+  proved require every tray in trays { lists_its_changes(plan, tray) }
 
-      pocket = plan.magnet.pockets[at]
-      counts = "({pocket.plates} -> {plan.counts[at]})"
-      rows.push(["  pocket {pocket.name}", verb, "{plates}", counts])
-    }
-
-    if rows.is_empty() { continue }
-    opened += rows.size
-    lines = unicode.format_table(rows, [:left, :left, :right])
-    sections.push("Tray {printf.replace_control_chars(tray.name)}\n{lines}")
-  }
-
-  if sections.is_empty() {
+  opened = trays.filter(tray => not tray.changed.is_empty())
+  if opened.is_empty() {
     return "Leave the trays alone: no change found beats the present field by enough to be worth"
       + " its iron and rework.\n"
   }
 
-  summary = "Change {opened.with_noun("pocket", "pockets")} in"
-    + " {sections.size.with_noun("tray", "trays")}. Plates to add: {added}, to remove: {removed}.\n"
+  sections = opened.map(tray => {
+    lines = unicode.format_table(instruction_rows(plan, tray), [:left, :left, :right])
+    "Tray {printf.replace_control_chars(tray.name)}\n{lines}"
+  })
 
-  "{summary}\n{sections.join("\n")}"
+  "{summary(plan, opened)}\n{sections.join("\n")}"
+}
+
+fn summary(plan: Plan, opened: [Tray]) -> Text {
+  var added: i128 = 0, removed: i128 = 0
+  for at in 0..plan.counts.size {
+    match plan.instruction(at) {
+      :leave => {}
+      :add(plates) => added += plates
+      :remove(plates) => removed += plates
+    }
+  }
+
+  pockets = opened.sum(tray => tray.changed.size)
+  "Change {pockets.with_noun("pocket", "pockets")} in {opened.size.with_noun("tray", "trays")}."
+    + " Plates to add: {added}, to remove: {removed}.\n"
+}
+
+fn instruction_rows(plan: Plan, tray: Tray) -> List<List<Text>> {
+  proved require lists_its_changes(plan, tray)
+  claim result.size == tray.changed.size
+  claim every row, at in tray.changed {
+    tells_how_to_reach(result[row], plan.magnet.pockets[at], plan.counts[at])
+  }
+
+  tray.changed.map(at => instruction_row(plan, at))
+}
+
+fn instruction_row(plan: Plan, at: Size) -> List<Text> {
+  proved require at < plan.counts.size and plan.counts[at] != plan.magnet.pockets[at].plates
+  claim tells_how_to_reach(result, plan.magnet.pockets[at], plan.counts[at])
+
+  (verb, plates) = match plan.instruction(at) {
+    :leave => panic("only changed pockets have a row")
+    :add(plates) => ("add", plates)
+    :remove(plates) => ("remove", plates)
+  }
+
+  pocket = plan.magnet.pockets[at]
+  ["  pocket {pocket.name}", verb, "{plates}", "({pocket.plates} -> {plan.counts[at]})"]
+}
+
+// The cells name the pocket, and doing as they say takes it from its present plates to `count`.
+spec fn tells_how_to_reach(cells: [Text], pocket: Pocket, count: Int) -> Bool {
+  cells.size == 4
+    and cells[0] == "  pocket {pocket.name}"
+    and cells[1] == (if count > pocket.plates { "add" } else { "remove" })
+    and cells[2] == "{(count - pocket.plates).abs()}"
+    and cells[3] == "({pocket.plates} -> {count})"
 }
 
 fn evenness(plan: Plan) -> Text {
@@ -80,19 +98,16 @@ fn rms_ppm(magnet: Magnet, field: [Int]) -> F64 {
   (math.sum_of(offsets, offset => (offset - mean).powi(2)) / F64(offsets.size)).sqrt()
 }
 
-fn pulls(plan: Plan, trays: [Tray]) -> Text {
-  magnet = plan.magnet
+fn pulls(magnet: Magnet, trays: [Tray]) -> Text {
   has_gradients = magnet.pockets.all(pocket => pocket.gradient is not none)
-  present = magnet.present_counts()
   var rows: List<List<Text>> = [["  tray", "plates", "iron (kg)", "pull now", "pull after"]]
   for tray in trays {
-    plates = math.sum_of(tray.pockets, at => F64(plan.counts[at]))
     rows.push([
       "  {tray.name}",
-      plates.to_fixed(0),
-      (plates * magnet.plate.kilograms()).to_fixed(3),
-      tenths(pull(magnet, tray, present)),
-      tenths(pull(magnet, tray, plan.counts)),
+      "{tray.plates}",
+      (F64(tray.plates) * magnet.plate.kilograms()).to_fixed(3),
+      tenths(tray.pull_now),
+      tenths(tray.pull_after),
     ])
   }
 
@@ -103,15 +118,6 @@ fn pulls(plan: Plan, trays: [Tray]) -> Text {
   }
 
   "{title}\n{unicode.format_table(rows, [:left, :right, :right, :right, :right])}"
-}
-
-// Where gradients aren't known, this takes the worst case for 1 T/m, in which every plate is pulled
-// the same way.
-fn pull(magnet: Magnet, tray: Tray, counts: [Int]) -> F64 {
-  math.sum_of(
-    tray.pockets,
-    at => F64(counts[at]) * magnet.plate.pull(magnet.pockets[at].gradient else 1.0),
-  )
 }
 
 // Forces that cancel are shown as 0.0, and not as -0.0.

@@ -1,5 +1,4 @@
 import ./samples { pocket, reading, seesaw, unit_plate }
-import ./survey { Pocket }
 
 // A unit plate has a moment of 0.01 A m², so it's pulled by 0.01 N for each T/m.
 fn three_trays() -> Magnet {
