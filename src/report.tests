@@ -1,3 +1,4 @@
+import ./plate { Plate }
 import ./samples { pocket, reading, seesaw, unit_plate }
 
 // A unit plate has a moment of 0.01 A m², so it's pulled by 0.01 N for each T/m.
@@ -62,4 +63,90 @@ test "a name can't forge an instruction with a line break" {
   readings = [reading(100.0, 0.0, 0.0, 2.0), reading(-100.0, 0.0, 0.0, -2.0)]
   magnet = Magnet(readings, [pocket(forged, forged, 200.0, 0.0, 0.0)], unit_plate)
   expect not report(Plan(magnet, [4])).contains("\n  pocket 9")
+}
+
+// With few names, trays are interleaved and have pockets of the same name.
+type Rack = top | side | bottom
+type Plates = Int where 0 <= it <= 12
+data Slot { tray: Rack, before: Plates, after: Plates, gradient: i8 }
+type Slots = List<Slot> where 1 <= it.size <= 12
+
+fn slot_name(slots: [Slot], at: Size) -> Text {
+  "{slots[..at].count(earlier => earlier.tray == slots[at].tray)}"
+}
+
+// Each line's words, with one space between them.
+fn without_layout(text: Str) -> List<Text> {
+  text.lines().filter(line => not line.is_blank()).map(line => line.words().list().join(" "))
+}
+
+fn expected_changes(slots: [Slot], trays: [Rack]) -> List<Text> {
+  var lines = List<Text>(), opened = 0
+  for tray in trays {
+    if slots.all(slot => slot.tray != tray or slot.before == slot.after) { continue }
+    opened += 1
+    lines.push("Tray {tray.name}")
+    for at, Slot { tray: own, before, after, .. } in slots {
+      if own != tray or before == after { continue }
+      step = if after > before { "add {after - before}" } else { "remove {before - after}" }
+      lines.push("pocket {slot_name(slots, at)} {step} ({before} -> {after})")
+    }
+  }
+
+  pockets = slots.count(slot => slot.before != slot.after).with_noun("pocket", "pockets")
+  added = slots.sum(slot => max(slot.after - slot.before, 0))
+  removed = slots.sum(slot => max(slot.before - slot.after, 0))
+  places = "{pockets} in {opened.with_noun("tray", "trays")}"
+  lines.insert(0, "Change {places}. Plates to add: {added}, to remove: {removed}.")
+  lines
+}
+
+// This plate weighs 49.4487 g, and is pulled by 10 N for each T/m.
+const heavy_plate = Plate { ..unit_plate, volume: 1000.0 * unit_plate.volume }
+
+fn expected_pull(slots: [Slot], tray: Rack, has_gradients: Bool) -> Text {
+  var plates = 0, now = 0, after = 0
+  for slot in slots.filter(slot => slot.tray == tray) {
+    newtons = 10 * if has_gradients { Int(slot.gradient) } else { 1 }
+    plates += slot.after
+    now += slot.before * newtons
+    after += slot.after * newtons
+  }
+
+  "{tray.name} {plates} {(F64(plates) * 0.04944866836750334).to_fixed(3)} {now}.0 {after}.0"
+}
+
+// Each change is on the side where it evens the field, so a plan adopts them all. The field
+// is too tilted for them to overshoot.
+fn magnet_that_needs(slots: [Slot], has_gradients: Bool) -> Magnet {
+  pockets = List.filled_by(slots.size, at => {
+    slot = slots[at]
+    x = if slot.after > slot.before { 2000.0 } else { -2000.0 }
+    Pocket {
+      ..pocket(slot.tray.name, slot_name(slots, at), x, 0.0, 0.0),
+      capacity: 12,
+      plates: slot.before,
+      gradient: if has_gradients { F64(slot.gradient) } else { none },
+    }
+  })
+
+  readings = [reading(100.0, 0.0, 0.0, 500.0), reading(-100.0, 0.0, 0.0, -500.0)]
+  Magnet(readings, pockets, heavy_plate) catch e { panic("{e}") }
+}
+
+test "the printed changes and pulls agree with a plain model" (slots: Slots, has_gradients: Bool) {
+  magnet = magnet_that_needs(slots, has_gradients)
+  lines = without_layout(report(Plan(magnet, slots.map(slot => Int(slot.after)))))
+  var trays = List<Rack>()
+  for slot in slots { trays.push_unique(slot.tray) }
+
+  field = lines.find("Field at 2 readings now predicted") else panic("the field is always shown")
+  if slots.all(slot => slot.before == slot.after) {
+    expect field == 1 and lines[0].starts_with("Leave the trays alone")
+  } else {
+    expect lines[..field] == expected_changes(slots, trays)
+  }
+
+  expect lines[field + 4].starts_with(if has_gradients { "Pull on" } else { "Most pull on" })
+  expect lines[field + 6..] == trays.map(tray => expected_pull(slots, tray, has_gradients))
 }
