@@ -6,12 +6,11 @@ import math
 import os
 import random
 import re
+import statistics
 import subprocess
 
 MU0 = 4e-7 * math.pi
-PLATE_MM3 = 200
-PLATE_MOMENT = 2.15 * PLATE_MM3 * 1e-9 / MU0
-CAPACITY = 60
+IRON_KG_PER_M3 = 7870
 
 
 def dipole(moment, source, point):
@@ -30,11 +29,30 @@ def gradient(position):
     return round(-8 * position[2] ** 3, 3) + 0.0
 
 
+def spread(field):
+    return max(field) - min(field)
+
+
+def in_ppm(tesla, readings):
+    return 1e6 * tesla / statistics.fmean(readings)
+
+
+def assert_printed(printed, exact, places):
+    """The figure has this many decimal places, and is the exact one but for its rounding."""
+    assert len(printed.partition(".")[2]) == places, printed
+    assert abs(float(printed) - exact) < 0.51 * 10**-places, (printed, exact)
+
+
+def counted(number, noun):
+    return f"{number:,} {noun}{'' if number == 1 else 's'}"
+
+
 class Magnet:
     """A 1.5 T magnet with steel around it, and up to `most_plates` in each pocket."""
 
-    def __init__(self, trays, slots, rings, most_plates=0, steel=1.0):
-        rng = random.Random(1)
+    def __init__(self, trays, slots, rings, most_plates=0, steel=1.0, seed=1):
+        rng = random.Random(seed)
+        self.plate_mm3, self.saturation, self.has_gradients = 200, None, True
         polars = [math.pi * (ring + 0.5) / rings for ring in range(rings)]
         self.points = [
             on_ring(0.225 * math.sin(polar), math.tau * turn / rings, 0.225 * math.cos(polar))
@@ -47,6 +65,7 @@ class Magnet:
             for slot in range(slots)
         }
         self.plates = {key: rng.randint(0, most_plates) for key in self.pockets}
+        self.capacities = {key: 60 for key in self.pockets}
 
         beams = [(4e4, (1.2, -1.5, 0.8)), (2e4, (-2.0, 1.7, -1.4))]
         flaws = [
@@ -59,6 +78,12 @@ class Magnet:
         ]
         self.field = [round(value, 9) for value in self.field]
 
+    def jumble(self, seed):
+        """Lists the pockets in any order, and leaves little or no room in them."""
+        rng = random.Random(seed)
+        self.pockets = dict(rng.sample(list(self.pockets.items()), len(self.pockets)))
+        self.capacities = {key: plates + rng.randint(0, 4) for key, plates in self.plates.items()}
+
     def save(self):
         with open("readings.csv", "w") as file:
             print("x_mm,y_mm,z_mm,field_t", file=file)
@@ -66,55 +91,102 @@ class Magnet:
                 print(*(f"{v * 1000:.2f}" for v in point), value, sep=",", file=file)
 
         with open("pockets.csv", "w") as file:
-            print("tray,pocket,x_mm,y_mm,z_mm,capacity,plates,gradient_t_per_m", file=file)
+            last_column = ",gradient_t_per_m" if self.has_gradients else ""
+            print(f"tray,pocket,x_mm,y_mm,z_mm,capacity,plates{last_column}", file=file)
             for key, at in self.pockets.items():
-                millimeters = (f"{v * 1000:.2f}" for v in at)
-                print(*key, *millimeters, CAPACITY, self.plates[key], gradient(at), sep=",", file=file)
+                cells = [*key, *(f"{v * 1000:.2f}" for v in at), self.capacities[key], self.plates[key]]
+                print(*cells, *[gradient(at)] if self.has_gradients else [], sep=",", file=file)
 
-    def spread(self):
-        return max(self.field) - min(self.field)
+    def moment(self):
+        return (self.saturation or 2.15) * self.plate_mm3 * 1e-9 / MU0
 
-    def pull(self, tray):
-        pockets = [(key, at) for key, at in self.pockets.items() if key[0] == tray]
-        return sum(self.plates[key] * PLATE_MOMENT * gradient(at) for key, at in pockets)
+    def kilograms(self, plates):
+        return plates * self.plate_mm3 * 1e-9 * IRON_KG_PER_M3
 
-    def follow(self, plan):
-        for tray, lines in re.findall(r"^Tray (\d+)\n((?:  .*\n)+)", plan, re.M):
-            for line in lines.splitlines():
-                _, pocket, verb, plates, before, _, after = line.split()
-                key = (int(tray), int(pocket))
-                change = {"add": 1, "remove": -1}[verb] * int(plates)
-                assert before == f"({self.plates[key]}", line
-                self.plates[key] += change
-                assert after == f"{self.plates[key]})" and 0 <= self.plates[key] <= CAPACITY, line
-                for at, point in enumerate(self.points):
-                    self.field[at] += dipole(change * PLATE_MOMENT, self.pockets[key], point)
+    def trays(self):
+        """Each tray's pockets, in the order of the file."""
+        trays = {}
+        for key in self.pockets:
+            trays.setdefault(key[0], []).append(key)
+        return trays
+
+    def pull(self, keys, plates):
+        slopes = [gradient(self.pockets[key]) if self.has_gradients else 1 for key in keys]
+        return sum(plates[key] * self.moment() * slope for key, slope in zip(keys, slopes))
+
+    def field_after(self, key, change):
+        moment, source = change * self.moment(), self.pockets[key]
+        return [value + dipole(moment, source, point) for value, point in zip(self.field, self.points)]
+
+    def follow(self, sections):
+        """Does as each tray's lines say. Returns the change to each pocket that it opened."""
+        changes, opened_trays = {}, []
+        for section in sections:
+            heading, *lines = section.splitlines()
+            tray = int(re.fullmatch(r"Tray (\d+)", heading)[1])
+            opened_trays.append(tray)
+            assert lines, section
+            for line in lines:
+                pattern = r"  pocket (\d+) +(add|remove) +([1-9]\d*)  \((\d+) -> (\d+)\)"
+                pocket, verb, plates, before, after = re.fullmatch(pattern, line).groups()
+                key = (tray, int(pocket))
+                assert key not in changes and int(before) == self.plates[key], line
+                changes[key] = int(plates) if verb == "add" else -int(plates)
+                self.plates[key] += changes[key]
+                assert int(after) == self.plates[key] and 0 <= int(after) <= self.capacities[key], line
+                self.field = self.field_after(key, changes[key])
+
+        assert len(set(opened_trays)) == len(opened_trays), opened_trays
+        assert list(changes) == [key for keys in self.trays().values() for key in keys if key in changes]
+        return changes
+
+    def check_summary(self, summary, changes):
+        if not changes:
+            assert summary.startswith("Leave the trays alone"), summary
+            return
+
+        places = f"{counted(len(changes), 'pocket')} in {counted(len({key[0] for key in changes}), 'tray')}"
+        added = sum(change for change in changes.values() if change > 0)
+        removed = sum(-change for change in changes.values() if change < 0)
+        assert summary == f"Change {places}. Plates to add: {added}, to remove: {removed}.", summary
+
+    def check_evenness(self, table, field_before):
+        heading, peak, rms, mean = (re.split(r"  +", line.strip()) for line in table.splitlines())
+        assert heading == [f"Field at {len(self.points)} readings", "now", "predicted"], table
+        assert (peak[0], rms[0], mean[0]) == ("peak to peak (ppm)", "rms (ppm)", "mean (T)"), table
+        for column, field in enumerate([field_before, self.field], 1):
+            assert_printed(peak[column], in_ppm(spread(field), field_before), 2)
+            assert_printed(rms[column], in_ppm(statistics.pstdev(field), field_before), 2)
+            assert_printed(mean[column], statistics.fmean(field), 7)
+
+    def check_pulls(self, table, plates_before):
+        title, heading, *rows = table.splitlines()
+        assert title.startswith("Pull on" if self.has_gradients else "Most pull on"), title
+        assert heading.split() == "tray plates iron (kg) pull now pull after".split(), heading
+        assert [int(row.split()[0]) for row in rows] == list(self.trays()), table
+        for keys, row in zip(self.trays().values(), rows):
+            _, plates, iron, now, after = row.split()
+            assert int(plates) == sum(self.plates[key] for key in keys), row
+            assert_printed(iron, self.kilograms(int(plates)), 3)
+            assert_printed(now, self.pull(keys, plates_before), 1)
+            assert_printed(after, self.pull(keys, self.plates), 1)
 
     def shim(self, *options):
-        """Runs the program, follows its plan and checks its figures. Returns the new spread in ppm."""
+        """Runs the program, follows its plan and checks every line. Returns the new spread in ppm."""
         self.save()
-        command = [os.environ["PROGRAM"], "readings.csv", "pockets.csv", f"--plate-volume={PLATE_MM3}"]
+        command = [os.environ["PROGRAM"], "readings.csv", "pockets.csv", f"--plate-volume={self.plate_mm3}"]
+        if self.saturation:
+            command.append(f"--saturation={self.saturation}")
         plan = subprocess.check_output([*command, *options], text=True)
+        summary, *sections, evenness, pulls = plan.split("\n\n")
 
-        ppm = 1e6 * len(self.field) / sum(self.field)
-        trays = sorted({tray for tray, _ in self.pockets})
-        spread_before, pulls_before = self.spread(), [self.pull(tray) for tray in trays]
-        self.follow(plan)
+        field_before, plates_before = self.field, dict(self.plates)
+        changes = self.follow(sections)
+        assert not changes or spread(self.field) < spread(field_before)
+        self.check_summary(summary, changes)
+        self.check_evenness(evenness, field_before)
+        self.check_pulls(pulls, plates_before)
 
-        if plan.startswith("Leave the trays alone"):
-            assert self.spread() == spread_before, plan
-        else:
-            assert self.spread() < spread_before, plan
-
-        now, predicted = map(float, re.search(r"peak \(ppm\) +(\S+) +(\S+)", plan).groups())
-        assert abs(now - spread_before * ppm) < 0.0051, plan
-        assert abs(predicted - self.spread() * ppm) < 0.0051, plan
-
-        rows = [line.split() for line in plan.split("pull after\n")[1].splitlines()]
-        assert [int(row[0]) for row in rows] == trays, plan
-        for tray, before, row in zip(trays, pulls_before, rows):
-            assert abs(float(row[3]) - before) < 0.051, row
-            assert abs(float(row[4]) - self.pull(tray)) < 0.051, row
-
-        print(f"{len(self.points)} readings, {len(self.pockets)} pockets: {now} -> {predicted} ppm")
+        now, predicted = (in_ppm(spread(field), field_before) for field in (field_before, self.field))
+        print(f"{len(self.points)} readings, {len(self.pockets)} pockets: {now:.2f} -> {predicted:.2f} ppm")
         return predicted

@@ -1,0 +1,15 @@
+#!/usr/bin/env python3
+"""Shims many small magnets, with jumbled and crowded pockets, other plates, and often no gradients."""
+import random
+
+from simulated import Magnet
+
+for seed in range(100):
+    rng = random.Random(seed)
+    trays, slots, rings = rng.randint(1, 12), rng.randint(2, 12), rng.randint(2, 12)
+    magnet = Magnet(trays, slots, rings, most_plates=rng.choice([0, 3, 30]), seed=seed)
+    magnet.jumble(seed)
+    magnet.plate_mm3 = rng.choice([5, 200, 3000])
+    magnet.saturation = rng.choice([None, 1.6])
+    magnet.has_gradients = rng.choice([True, False])
+    magnet.shim(f"--iron-price={rng.choice([0, 1, 100])}", f"--rework-price={rng.choice([0, 0.01, 1])}")
