@@ -19,7 +19,8 @@
 5. A file that can't describe a magnet is refused with the reason, and gives no plan.
 
 ## Other rules
-- A change that evens the field by less than its price isn't made.
+- A change isn't made unless it evens the field by more than its price. That holds for the plan as
+  a whole, and for each pocket, given the plan's other changes.
 - Only added iron has a price. Taking iron out earns nothing by itself.
 - Both columns of ppm are relative to the mean of the readings. The plan doesn't try to keep that
   mean, and prints the new one.

@@ -82,6 +82,9 @@ Proved, for any plan:
 - The predicted field is the readings plus the effects of those whole plates. Working out one
   plate's effect is only tested.
 - The trays are left alone unless the predicted spread is less than the present one.
+- Each pocket's change gains more than its price, and so does the whole plan. The search checks its
+  own answer for this on every run, and leaves out what doesn't pay. Working out a gain and a price
+  is only tested.
 
 Only tested: reading the files and refusing bad ones, the solver and how good its plans are, the
 pull, and the report's wording and figures. The scripts in test/, which need Python 3, follow the

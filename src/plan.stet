@@ -30,7 +30,7 @@ spec fn field_with(magnet: Magnet, counts: [Int], reading: Int) -> Int {
     .sum(at => (counts[at] - magnet.pockets[at].plates) * magnet.effects[at][reading])
 }
 
-spec fn changes_nothing(magnet: Magnet, counts: [Int]) -> Bool {
+pub spec fn changes_nothing(magnet: Magnet, counts: [Int]) -> Bool {
   every at, count in counts { count == magnet.pockets[at].plates }
 }
 

@@ -27,14 +27,15 @@ type Search {
 
 pub fn refine(magnet: Magnet, prices: Prices, take counts: List<Int>) -> List<Int> {
   proved require fits(magnet, counts)
-  claim fits(magnet, result)
+  claim fits(magnet, result) and prices.each_change_pays(magnet, result)
 
   var search = Search { magnet, prices, field: predict(magnet, counts), counts }
   search.review_field()
   for _ in 0..max_passes {
-    if not (search.try_single_moves() or search.try_pairs()) { break }
+    if not (search.try_single_moves() or search.try_pairs() or search.undo_unpaid()) { break }
   }
 
+  _ = search.undo_unpaid()  // The passes may have run out first.
   search.counts
 }
 
@@ -99,6 +100,21 @@ fn Search.try_moves(edit self, moves: [Move]) -> Bool {
   for move in moves { @counts[move.pocket] += move.plates }
   @review_field()
   true
+}
+
+// Undoes each change that doesn't pay for itself, even if that saves less than `least_gain`.
+fn Search.undo_unpaid(edit self) -> Bool {
+  claim @prices.each_change_pays(@magnet, @counts)
+
+  var undid = false
+  while @prices.first_unpaid(@magnet, @counts) is some(at) {
+    @counts[at] = @magnet.pockets[at].plates
+    undid = true
+  }
+
+  @field = predict(@magnet, @counts)
+  @review_field()
+  undid
 }
 
 // The extremes come first, so most moves are ruled out after a few readings.

@@ -59,3 +59,30 @@ pub fn scanner(seed: Int) -> (Magnet, List<Int>) {
 
   (Magnet(readings, pockets, plate) catch e { panic("{e}") }, ideal)
 }
+
+fn on_sphere(edit rng: random.Rng, radius: F64) -> vectors.Vec3<F64> {
+  (height, angle) = (2.0 * rng.float() - 1.0, tau * rng.float())
+  ring = radius * (1.0 - height * height).sqrt()
+  vectors.vec3(ring * angle.cos(), ring * angle.sin(), radius * height)
+}
+
+// A magnet with no pattern to it. Its pockets are near or far, small or huge, and often empty or
+// full.
+pub fn scattered(seed: Int, pocket_count: Size, reading_count: Size, volume: F64) -> Magnet {
+  var rng = random.new(seed), pockets = List<Pocket>(), readings = List<Reading>()
+  for at in 0..pocket_count {
+    capacity = [0, 1, 5, 50, 10_000][rng.below(5)]
+    plates = [0, capacity, rng.below(capacity + 1)][rng.below(3)]
+    position = on_sphere(edit rng, [230.0, 360.0, 360.0, 900.0][rng.below(4)])
+    pockets.push(Pocket { tray: "{at % 5}", name: "{at}", position, capacity, plates })
+  }
+
+  size = 10.0.pow(4.0 * rng.float() - 8.0)
+  for _ in 0..reading_count {
+    position = on_sphere(edit rng, 200.0)
+    shape = position.x / 200.0 + (position.z / 200.0).powi(2) + 0.05 * rng.float()
+    readings.push(Reading { position, field: 1.5 + size * shape })
+  }
+
+  Magnet(readings, pockets, Plate { volume, saturation: 2.15 }) catch e { panic("{e}") }
+}

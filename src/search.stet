@@ -1,7 +1,7 @@
 // Finds the plan: it solves the linear program, rounds the answer and refines it.
 
 import ./magnet { Magnet }
-import ./plan { Plan }
+import ./plan { Plan, changes_nothing }
 import ./prices { Prices }
 import ./refine { refine }
 import ./relaxation { Relaxation }
@@ -12,6 +12,13 @@ const max_solves = 4
 
 pub fn find_plan(magnet: Magnet, prices: Prices) -> Plan {
   claim if succeeds { identical(result.magnet, magnet) }
+
+  // Each change is worth more than its price, and so are all of them together.
+  claim if succeeds { prices.each_change_pays(magnet, result.counts) }
+  claim if succeeds {
+    changes_nothing(magnet, result.counts)
+      or prices.total(magnet, result.counts) < prices.total(magnet, magnet.present_counts())
+  }
 
   // This one is never dearer than doing nothing, and is often the best for a small touch-up.
   var candidates: List<List<Int>> = [refine(magnet, prices, magnet.present_counts())]
@@ -26,5 +33,7 @@ pub fn find_plan(magnet: Magnet, prices: Prices) -> Plan {
 
   best = candidates.min_by(counts => prices.total(magnet, counts))
     else panic("there's always a first candidate")
-  Plan(magnet, best)
+  present = magnet.present_counts()
+  is_worthwhile = prices.total(magnet, best) < prices.total(magnet, present)
+  Plan(magnet, if is_worthwhile { best } else { present })
 }

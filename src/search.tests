@@ -1,5 +1,5 @@
-import ./plan { spread }
-import ./samples { pocket, reading, scanner, seesaw, unit_plate }
+import ./plan { predict, spread }
+import ./samples { pocket, reading, scanner, scattered, seesaw, unit_plate }
 import ./survey { Pocket }
 
 const free = Prices { iron: 0.0, rework: 0.0 }
@@ -39,6 +39,57 @@ test "pockets that hold nothing, or that move every reading alike, are left alon
   shut = Pocket { ..pocket("A", "1", 200.0, 0.0, 0.0), capacity: 0 }
   magnet = Magnet(readings, [shut, pocket("B", "1", 0.0, 200.0, 0.0, 3)], unit_plate)
   expect find_plan(magnet, free).counts == [0, 3]
+}
+
+// Worked out from the readings' spread alone, and not by `Prices`.
+fn expect_each_change_pays(plan: Plan, prices: Prices) {
+  magnet = plan.magnet
+  var whole_price = 0.0
+  for at, pocket in magnet.pockets {
+    if plan.counts[at] == pocket.plates { continue }
+    added = max(plan.counts[at] - pocket.plates, 0)
+    price = prices.rework + prices.iron * (magnet.plate.kilograms() * F64(added))
+    whole_price += price
+
+    var without = copy plan.counts
+    without[at] = pocket.plates
+    expect magnet.ppm(spread(predict(magnet, without)) - spread(plan.field)) > price
+  }
+
+  expect magnet.ppm(spread(magnet.measured) - spread(plan.field)) >= whole_price
+}
+
+// Four plates gain 4 * 26 / 27 ppm, which is 3.85185.
+test "a change is made if it just beats its price, and not if it just misses it" {
+  magnet = seesaw(4.0, right_plates: 6, left_plates: 0)
+  expect find_plan(magnet, Prices { iron: 0.0, rework: 3.8516 }).counts == [10, 0]
+  expect find_plan(magnet, Prices { iron: 0.0, rework: 3.8519 }).counts == [6, 0]
+}
+
+test "a change that misses its price by less than the search's least gain isn't made" {
+  magnet = scattered(196736, 16, 3, 0.1)
+  prices = Prices { iron: 0.1, rework: 1e-5 }
+  expect_each_change_pays(find_plan(magnet, prices), prices)
+}
+
+type Exponent = Int where -4 <= it <= 3
+type Several = Int where 1 <= it <= 40
+
+test "every change pays for itself, with any pockets and plates of any size" (
+  seed: Int,
+  pockets: Several,
+  readings: Several,
+  volume: Exponent,
+  iron: Exponent?,
+  rework: Exponent?,
+) {
+  magnet = scattered(seed, pockets, readings + 1, 10.0.powi(volume))
+  prices = Prices {
+    iron: iron.map(exponent => 10.0.powi(exponent)) else 0.0,
+    rework: rework.map(exponent => 10.0.powi(exponent - 2)) else 0.0,
+  }
+
+  expect_each_change_pays(find_plan(magnet, prices), prices)
 }
 
 type Offset = Int where -20 <= it <= 20

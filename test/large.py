@@ -3,4 +3,4 @@
 from simulated import Magnet
 
 magnet = Magnet(trays=48, slots=30, rings=48, most_plates=5)
-assert magnet.shim("--iron-price=0", "--rework-price=0") < 2
+assert magnet.shim(iron=0, rework=0) < 2

@@ -171,13 +171,24 @@ class Magnet:
             assert_printed(now, self.pull(keys, plates_before), 1)
             assert_printed(after, self.pull(keys, self.plates), 1)
 
-    def shim(self, *options):
+    def check_prices(self, changes, field_before, iron, rework):
+        """Each change gains its own price, and the plan gains the sum of them."""
+        slack = 1e-6  # ppm, for the program's rounding of effects to femtoteslas
+        prices = {key: rework + iron * self.kilograms(max(change, 0)) for key, change in changes.items()}
+        for key, change in changes.items():
+            gain = spread(self.field_after(key, -change)) - spread(self.field)
+            assert in_ppm(gain, field_before) > prices[key] - slack, (key, gain, prices[key])
+
+        gain = spread(field_before) - spread(self.field)
+        assert in_ppm(gain, field_before) > sum(prices.values()) - slack
+
+    def shim(self, iron=None, rework=None):
         """Runs the program, follows its plan and checks every line. Returns the new spread in ppm."""
         self.save()
         command = [os.environ["PROGRAM"], "readings.csv", "pockets.csv", f"--plate-volume={self.plate_mm3}"]
-        if self.saturation:
-            command.append(f"--saturation={self.saturation}")
-        plan = subprocess.check_output([*command, *options], text=True)
+        options = {"saturation": self.saturation, "iron-price": iron, "rework-price": rework}
+        command += [f"--{name}={value}" for name, value in options.items() if value is not None]
+        plan = subprocess.check_output(command, text=True)
         summary, *sections, evenness, pulls = plan.split("\n\n")
 
         field_before, plates_before = self.field, dict(self.plates)
@@ -186,6 +197,7 @@ class Magnet:
         self.check_summary(summary, changes)
         self.check_evenness(evenness, field_before)
         self.check_pulls(pulls, plates_before)
+        self.check_prices(changes, field_before, 1 if iron is None else iron, 0.01 if rework is None else rework)
 
         now, predicted = (in_ppm(spread(field), field_before) for field in (field_before, self.field))
         print(f"{len(self.points)} readings, {len(self.pockets)} pockets: {now:.2f} -> {predicted:.2f} ppm")

@@ -12,4 +12,4 @@ for seed in range(100):
     magnet.plate_mm3 = rng.choice([5, 200, 3000])
     magnet.saturation = rng.choice([None, 1.6])
     magnet.has_gradients = rng.choice([True, False])
-    magnet.shim(f"--iron-price={rng.choice([0, 1, 100])}", f"--rework-price={rng.choice([0, 0.01, 1])}")
+    magnet.shim(iron=rng.choice([0, 1, 100]), rework=rng.choice([0, 0.01, 1]))
