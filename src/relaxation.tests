@@ -1,4 +1,5 @@
-import ./samples { scanner, seesaw }
+import ./samples { full_scanner, scanner, scattered, seesaw }
+import ./simplex { shadow_prices }
 
 const free = Prices { iron: 0.0, rework: 0.0 }
 
@@ -54,4 +55,124 @@ test "a pocket that the earlier solve barely used carries its whole price of ope
   prices = Prices { iron: 0.0, rework: 2.0 }
   expect Relaxation(magnet, prices, [4.0, 0.0]).changes[0] > 4.0
   expect Relaxation(magnet, prices, [0.3, 0.0]).changes == [0.0, 0.0]
+}
+
+// A total, in ppm, that no counts can beat, whether or not they're whole. With a `surcharge`, each
+// plate that moves also costs that share of its own effect, as it does in the linear program.
+//
+// A field reaches at least as far above its mean as any weighted average of its readings does, and
+// likewise below. That's linear, so each pocket's best change can be chosen alone. Any weights give
+// a true bound, so the solver that suggests them isn't trusted. Only the best ones reach the
+// optimum.
+fn lower_bound(relaxation: Relaxation, prices: Prices, surcharge: F64 = 0.0) -> F64 {
+  magnet = relaxation.magnet
+  size = magnet.measured.size
+  suggested = shadow_prices(relaxation.solver).map(weight => max(weight, 0.0))
+  (above, below) = (max(math.sum(suggested[..size]), 1.0), max(math.sum(suggested[size..]), 1.0))
+  weights = List.filled_by(size, at => suggested[at] / above - suggested[size + at] / below)
+
+  var bound = weighted(magnet, magnet.measured, weights)
+  for at, pocket in magnet.pockets {
+    per_plate = weighted(magnet, magnet.effects[at], weights)
+    var least = 0.0
+    for change in [-pocket.plates, pocket.capacity - pocket.plates] {
+      price = price_of(magnet, prices, surcharge, at, F64(change))
+      least = min(least, F64(change) * per_plate + price)
+    }
+
+    bound += least
+  }
+
+  bound
+}
+
+fn weighted(magnet: Magnet, field: [Int], weights: [F64]) -> F64 {
+  offsets = field.map(value => magnet.ppm(value - field[0]))
+  math.dot(offsets, weights) - math.sum(weights) * math.sum(offsets) / F64(offsets.size)
+}
+
+// The price of opening a pocket is shared among all the plates that could move there.
+fn price_of(magnet: Magnet, prices: Prices, surcharge: F64, at: Size, change: F64) -> F64 {
+  pocket = magnet.pockets[at]
+  most = if change > 0.0 { pocket.capacity - pocket.plates } else { pocket.plates }
+  iron = prices.iron * magnet.plate.kilograms() * max(change, 0.0)
+  per_plate = prices.rework / F64(max(most, 1)) + surcharge * magnet.ppm(spread(magnet.effects[at]))
+  iron + per_plate * change.abs()
+}
+
+// The spread that these fractions of plates give, plus their prices.
+fn fractional_total(magnet: Magnet, prices: Prices, surcharge: F64, changes: [F64]) -> F64 {
+  var field = magnet.measured.map(value => magnet.ppm(value - magnet.measured[0])), total = 0.0
+  for at, change in changes {
+    total += price_of(magnet, prices, surcharge, at, change)
+    for reading, effect in magnet.effects[at] { field[reading] += change * magnet.ppm(effect) }
+  }
+
+  field.sort_by(value => value)
+  total + field[field.size - 1] - field[0]
+}
+
+// The answer fits the pockets, and its total meets a bound that nothing can beat.
+fn expect_optimum(relaxation: Relaxation, prices: Prices) {
+  magnet = relaxation.magnet
+
+  // The solver's values may be off by a share of the spread. Its weights may be off by 1e-10, which
+  // the bound multiplies by the effect of each full pocket.
+  var tolerance = 1e-7 * magnet.ppm(spread(magnet.measured))
+  for at, pocket in magnet.pockets {
+    tolerance += 1e-10 * F64(pocket.capacity) * magnet.ppm(spread(magnet.effects[at]))
+    expect -1e-3 <= F64(pocket.plates) + relaxation.changes[at] <= F64(pocket.capacity) + 1e-3
+  }
+
+  total = fractional_total(magnet, prices, least_cost, relaxation.changes)
+  expect total.is_near(lower_bound(relaxation, prices, least_cost), tolerance)
+}
+
+test "at a scanner's size, the linear program reaches its optimum" {
+  set_time_limit(120s)
+  (seed, most_plates, iron, rework) = each(
+    (1, 0, 1.0, 0.01),
+    (2, 10, 1.0, 0.01),
+    (3, 0, 0.0, 0.0),
+    (4, 60, 0.0, 0.0),
+    (5, 0, 10.0, 0.0),
+    (6, 60, 1.0, 0.2),
+  )
+
+  magnet = full_scanner(seed, most_plates)
+  prices = Prices { iron, rework }
+  relaxation = Relaxation(magnet, prices)
+  expect_optimum(relaxation, prices)
+
+  // The cost that breaks ties doesn't lead it far from the best at the true prices. The weights
+  // are still those for that cost, which loosens the bound by up to a millionth of every full
+  // pocket.
+  total = fractional_total(magnet, prices, 0.0, relaxation.changes)
+  expect total.is_near(lower_bound(relaxation, prices), 0.1)
+}
+
+type Several = Int where 1 <= it <= 40
+type Exponent = Int where -2 <= it <= 3
+
+test "the linear program reaches its optimum with any pockets" (
+  seed: Int,
+  pockets: Several,
+  readings: Several,
+  volume: Exponent,
+  iron: u8,
+  rework: u8,
+) {
+  magnet = scattered(seed, pockets, readings + 1, 10.0.powi(volume))
+  prices = Prices { iron: F64(iron), rework: F64(rework) / 100.0 }
+  expect_optimum(Relaxation(magnet, prices), prices)
+}
+
+test "the bound is below the total of any whole counts" (seed: Int, iron: u8, rework: u8) {
+  (magnet, ideal) = scanner(seed)
+  prices = Prices { iron: F64(iron), rework: F64(rework) / 100.0 }
+  var relaxation = Relaxation(magnet, prices)
+  bound = lower_bound(relaxation, prices)
+  for counts in [ideal, magnet.present_counts(), relaxation.round()] {
+    expect bound <= prices.total(magnet, counts) + 1e-9
+  }
 }

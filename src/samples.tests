@@ -86,3 +86,36 @@ pub fn scattered(seed: Int, pocket_count: Size, reading_count: Size, volume: F64
 
   Magnet(readings, pockets, Plate { volume, saturation: 2.15 }) catch e { panic("{e}") }
 }
+
+// A scanner of the usual size, with 24 trays of 24 pockets and 576 readings. Steel beams, flaws in
+// the coils and the probe's noise spoil its field, so no counts make it perfectly even.
+pub fn full_scanner(seed: Int, most_plates: Int) -> Magnet {
+  var rng = random.new(seed), pockets = List<Pocket>(), readings = List<Reading>()
+  for at in 0..576 {
+    (angle, z) = (tau * F64(at / 24) / 24.0, 1100.0 * F64(at % 24) / 23.0 - 550.0)
+    one = pocket("{at / 24}", "{at % 24}", 360.0 * angle.cos(), 360.0 * angle.sin(), z)
+    pockets.push(Pocket { ..one, capacity: 60, plates: rng.below(most_plates + 1) })
+  }
+
+  // Each is a dipole, with its strength in plates.
+  var sources = List<(F64, vectors.Vec3<F64>)>()
+  for _ in 0..2 {
+    sources.push((1e5 * rng.float(), on_sphere(edit rng, 2200.0)))
+  }
+
+  for _ in 0..12 {
+    sources.push((350.0 * rng.float() - 175.0, on_sphere(edit rng, 650.0)))
+  }
+
+  plate = Plate { volume: 200.0, saturation: 2.15 }
+  for at in 0..576 {
+    (polar, angle) = (pi * (F64(at / 24) + 0.5) / 24.0, tau * F64(at % 24) / 24.0)
+    ring = 225.0 * polar.sin()
+    position = vectors.vec3(ring * angle.cos(), ring * angle.sin(), 225.0 * polar.cos())
+    var field = 1.5 + 5e-7 * rng.float()
+    for (plates, source) in sources { field += plates * plate.field_at(position - source) }
+    readings.push(Reading { position, field })
+  }
+
+  Magnet(readings, pockets, plate) catch e { panic("{e}") }
+}

@@ -85,3 +85,14 @@ test "constraints that were left out of the tableau are still met" {
   var solver = Solver(variables, List.filled_by(size, at => -F64(at)))
   expect is_close(solver.solve(), List.filled_by(size, at => F64(at)))
 }
+
+// After a solve, how fast the total would fall if each constraint's limit were raised.
+pub fn shadow_prices(solver: Solver) -> List<F64> {
+  first = solver.variables.size
+  var prices = List.filled(solver.quantities.size - first, 0.0)
+  for column, held in solver.columns {
+    if held >= first { prices[held - first] = -solver.costs[column] }
+  }
+
+  prices
+}
