@@ -64,7 +64,7 @@ test "a pocket that the earlier solve barely used carries its whole price of ope
 // likewise below. That's linear, so each pocket's best change can be chosen alone. Any weights give
 // a true bound, so the solver that suggests them isn't trusted. Only the best ones reach the
 // optimum.
-fn lower_bound(relaxation: Relaxation, prices: Prices, surcharge: F64 = 0.0) -> F64 {
+pub fn lower_bound(relaxation: Relaxation, prices: Prices, surcharge: F64 = 0.0) -> F64 {
   magnet = relaxation.magnet
   size = magnet.measured.size
   suggested = shadow_prices(relaxation.solver).map(weight => max(weight, 0.0))

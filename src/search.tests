@@ -1,5 +1,6 @@
 import ./plan { predict, spread }
-import ./samples { pocket, reading, scanner, scattered, seesaw, unit_plate }
+import ./relaxation { lower_bound }
+import ./samples { full_scanner, pocket, reading, scanner, scattered, seesaw, unit_plate }
 import ./survey { Pocket }
 
 const free = Prices { iron: 0.0, rework: 0.0 }
@@ -20,6 +21,16 @@ test "with small prices, it still removes nineteen twentieths of the spread" {
   (magnet, _) = scanner(each(0..8))
   plan = find_plan(magnet, Prices { iron: 1.0, rework: 0.01 })
   expect spread(plan.field) < spread(magnet.measured) / 20
+}
+
+// The bound allows fractions of plates, and is too weak to judge by once rework has a price.
+test "at a scanner's size, the plan is within 1 ppm of the best that any counts could do" {
+  set_time_limit(120s)
+  (seed, most_plates, iron) = each((2, 0, 1.0), (7, 10, 0.0))
+  magnet = full_scanner(seed, most_plates)
+  prices = Prices { iron, rework: 0.0 }
+  bound = lower_bound(Relaxation(magnet, prices), prices)
+  expect bound <= prices.total(magnet, find_plan(magnet, prices).counts) <= bound + 1.0
 }
 
 test "dearer iron means less of it, and dearer rework means fewer pockets" {

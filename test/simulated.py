@@ -172,7 +172,7 @@ class Magnet:
             assert_printed(after, self.pull(keys, self.plates), 1)
 
     def check_prices(self, changes, field_before, iron, rework):
-        """Each change gains its own price, and the plan gains the sum of them."""
+        """Each change gains its own price, and the plan gains the sum of them, which is returned."""
         slack = 1e-6  # ppm, for the program's rounding of effects to femtoteslas
         prices = {key: rework + iron * self.kilograms(max(change, 0)) for key, change in changes.items()}
         for key, change in changes.items():
@@ -181,9 +181,13 @@ class Magnet:
 
         gain = spread(field_before) - spread(self.field)
         assert in_ppm(gain, field_before) > sum(prices.values()) - slack
+        return sum(prices.values())
 
     def shim(self, iron=None, rework=None):
-        """Runs the program, follows its plan and checks every line. Returns the new spread in ppm."""
+        """Runs the program, follows its plan and checks every line.
+
+        Returns the new spread in ppm, and leaves the price of the changes in `last_price`.
+        """
         self.save()
         command = [os.environ["PROGRAM"], "readings.csv", "pockets.csv", f"--plate-volume={self.plate_mm3}"]
         options = {"saturation": self.saturation, "iron-price": iron, "rework-price": rework}
@@ -197,7 +201,8 @@ class Magnet:
         self.check_summary(summary, changes)
         self.check_evenness(evenness, field_before)
         self.check_pulls(pulls, plates_before)
-        self.check_prices(changes, field_before, 1 if iron is None else iron, 0.01 if rework is None else rework)
+        prices = (1 if iron is None else iron, 0.01 if rework is None else rework)
+        self.last_price = self.check_prices(changes, field_before, *prices)
 
         now, predicted = (in_ppm(spread(field), field_before) for field in (field_before, self.field))
         print(f"{len(self.points)} readings, {len(self.pockets)} pockets: {now:.2f} -> {predicted:.2f} ppm")
