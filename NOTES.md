@@ -31,4 +31,4 @@
   overfull, and gradients for only some pockets.
 - These are refused as mistakes of units: a reading outside 0.001 to 50 T, a pocket that's no
   further from the center than some reading, and pockets that when full would move a reading by over
-  1,000 T.
+  1,000 T, or whose weight or pull would overflow a float.

@@ -38,7 +38,7 @@ spec fn is_rounded(femtoteslas: Int, tesla: F64) -> Bool {
   (tesla * 1e15).round().to_int() == femtoteslas
 }
 
-pub type Error = inside_sphere(Pocket) | too_strong
+pub type Error = inside_sphere(Pocket) | too_strong | too_heavy
 
 Error is Shown {
   fn text(self) -> LogLine {
@@ -46,6 +46,7 @@ Error is Shown {
       :inside_sphere(pocket) =>
         "tray {pocket.tray}, pocket {pocket.name} is inside the sphere of readings: check the units"
       :too_strong => "full pockets would move the field by over 1,000 tesla: check the units"
+      :too_heavy => "the weight of full pockets or the pull on them is too large: check the units"
     }
   }
 }
@@ -75,9 +76,22 @@ pub fn Magnet.new(readings: [Reading], take pockets: List<Pocket>, plate: Plate)
     if reach.is_nan() or reach > max_reach { fail Error.too_strong }
   }
 
+  if not is_load_finite(plate, pockets) { fail Error.too_heavy }
+
   measured = readings.map(reading => whole(reading.field * femtoteslas_per_tesla))
   effects = pockets.map(pocket => readings.map(reading => whole(effect_of(plate, pocket, reading))))
   Magnet { plate, pockets, measured, effects, one_ppm: mean(measured) / 1e6 }
+}
+
+// An infinite weight or pull would turn into NaN in a price or in the report. Doubling them leaves
+// room for adding them up in another order.
+fn is_load_finite(plate: Plate, pockets: [Pocket]) -> Bool {
+  load = math.sum_of(pockets, pocket => {
+    one_plate = plate.kilograms() + plate.pull(pocket.gradient else 1.0).abs()
+    F64(max(pocket.capacity, 1)) * one_plate
+  })
+
+  (2.0 * load).is_finite()
 }
 
 fn effect_of(plate: Plate, pocket: Pocket, reading: Reading) -> F64 {

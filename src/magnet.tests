@@ -24,3 +24,12 @@ test "plates whose field would overflow are refused" {
   giant = Plate { volume: each(1e15, 1e308), saturation: 2.0 }
   expect build(Pocket { ..ordinary, capacity: each(0, 1) }, giant) fails :too_strong
 }
+
+test "plates whose weight or pull would overflow are refused" {
+  ordinary = pocket("A", "1", 200.0, 0.0, 0.0)
+  feeble_giant = Plate { volume: 7.020377777746268e294, saturation: 5e-324 }
+  expect build(Pocket { ..ordinary, capacity: 3253721257692031744 }, feeble_giant) fails :too_heavy
+
+  steep = Pocket { ..ordinary, capacity: 1000, gradient: each(1e308, -1e308) }
+  expect build(steep) fails :too_heavy
+}

@@ -1,7 +1,10 @@
+import vectors
 import ./plan { predict, spread }
+import ./plate { Plate }
 import ./relaxation { lower_bound }
+import ./report { report }
 import ./samples { full_scanner, pocket, reading, scanner, scattered, seesaw, unit_plate }
-import ./survey { Pocket }
+import ./survey { Count, Pocket, Reading, Tesla }
 
 const free = Prices { iron: 0.0, rework: 0.0 }
 
@@ -132,4 +135,37 @@ test "no plan is dearer than doing nothing, or misses a pair of plates that woul
       expect prices.total(magnet, [first, second]) > total - 0.001
     }
   }
+}
+
+type Finite = F64 where it.is_finite()
+data OddPocket { x: Finite, z: Finite, plates: Count, capacity: Count, gradient: Finite }
+data OddReading { x: i8, z: i8, field: Tesla }
+type OddPockets = List<OddPocket> where 1 <= it.size <= 4
+
+// The files and the command line allow all of these, from the tiniest number to the largest.
+test "any magnet that's accepted gets a plan, and that can be printed" (
+  odd_pockets: OddPockets,
+  odd_readings: [OddReading; 3],
+  plate: Plate,
+  prices: Prices,
+) {
+  readings = odd_readings.map(odd => Reading {
+    position: vectors.vec3(F64(odd.x), 0.0, F64(odd.z)),
+    field: odd.field,
+  })
+
+  pockets = List.filled_by(odd_pockets.size, at => {
+    odd = odd_pockets[at]
+    Pocket {
+      ..pocket("A", "{at}", odd.x, 200.0, odd.z),
+      capacity: max(odd.plates, odd.capacity),
+      plates: min(odd.plates, odd.capacity),
+      gradient: odd.gradient,
+    }
+  })
+
+  magnet = Magnet(readings, pockets, plate) catch :too_strong | :too_heavy { return }
+  printed = report(find_plan(magnet, prices))
+  expect printed.starts_with("Change") or printed.starts_with("Leave the trays alone")
+  expect not printed.contains("NaN") and not printed.contains("inf")
 }
