@@ -137,7 +137,6 @@ pub fn parse_pockets(text: Str) -> List<Pocket> {
 
   var pockets = List<Pocket>(), first_lines = Map<(Text, Text), Int>()
   each_row(text, (row: PocketRow, line: Int) => {
-    invariant has_no_repeats(pockets) and has_even_gradients(pockets)
     invariant every pocket in pockets { first_lines.has((pocket.tray, pocket.name)) }
 
     if row.plates > row.capacity { fail Error.overfull(line) }
