@@ -63,29 +63,30 @@ shape. The pull is along the bore, on a seated tray. A tray on its way in or out
 other gradients, and can be pulled much harder.
 
 ## How far to trust it
-Proved, for any plan:
-- Each row that's decoded becomes one reading or pocket, with that row's values. No two pockets have
-  the same tray and name, and all have a gradient or none does. Splitting the CSV into rows and
-  decoding their cells is only tested.
-- The printed plan is for the two files, the plate and the prices on the command line. Its magnet
-  has every pocket and reading that was parsed, unchanged and in order, and each pocket's effect on
-  each reading comes from those two positions. The command exits with 0 only after printing it.
-- Every pocket ends up with a whole number of plates within its capacity. Rounding and refining
-  never propose a count that doesn't fit, whatever the solver answers.
-- No instruction removes a plate that isn't there or adds one that won't fit, and the instructions
-  lead to exactly the plan's counts.
-- Each tray is listed once, with each of its changed pockets once and no other. The cells of a
-  pocket's line give its name and the instruction that leads to its count. Laying those cells out
-  under the tray's heading is only tested.
-- A tray's plates and pull are sums over all of its pockets, and the pull after is that of the
-  plan's whole plates. One plate's pull, adding the forces and printing them are only tested.
-- The predicted field is the readings plus the effects of those whole plates. Working out one
-  plate's effect is only tested.
-- The trays are left alone unless the predicted spread is less than the present one.
-- Each pocket's change gains more than its price, and so does the whole plan. The search checks its
-  own answer for this on every run, and leaves out what doesn't pay. Working out a gain and a price
-  is only tested.
+Nothing has been tried on a real magnet.
 
-Only tested: reading the files and refusing bad ones, the solver and how good its plans are, the
-pull, and the report's wording and figures. The scripts in test/, which need Python 3, follow the
-printed plans on a separately written simulation. Nothing has been tried on a real magnet.
+| Proved, for any plan | Where the proof stops, and only tests go on |
+|-|-|
+| Each decoded row becomes one reading or pocket, with that row's values. No pocket is there twice, and all have a gradient or none does. | Splitting the CSV into rows, decoding the cells, and that good files are accepted |
+| The plan that's reported is for the two files, the plate and the prices on the command line. Its magnet has every reading and pocket, in order. A refused file gives no plan, and the exit code is 0 only if the report was written. | Refusing mistakes of units, other than a pocket inside the sphere |
+| Every pocket ends up with a whole number of plates within its capacity, whatever the solver answers. | That the solver finishes with an answer |
+| No instruction removes a plate that isn't there or adds one that won't fit, and the instructions lead to exactly the plan's counts. | |
+| The plan is sorted into trays with each tray once, and each changed pocket once, in its own tray. The cells of a pocket's line give its name and its instruction. | Putting those lines and headings together as text, and the summary line |
+| The predicted field is the readings plus the effects of the whole plates. Each effect comes from its own pocket and reading, rounded to a femtotesla. | The formula for one plate's effect, and the printed ppm, rms and mean |
+| A tray's plates and pull take in all of its pockets, and the pull after is that of the plan's counts. | The formula for one plate's pull, adding up the forces, the iron's weight, and printing the table |
+| The trays are left alone unless the predicted spread is less than the present one. | That a plan which helps is found |
+
+Checked on every run: each pocket's change gains more than its price, and so does the whole plan.
+The search leaves out what fails that check, and it's proved that no plan gets past it. Working out
+a gain and a price is only tested.
+
+How good the plans are is only tested:
+- The linear program's first solve meets a lower bound, which shows that it reached its optimum.
+  That's tried on drawn magnets, and on six with 576 readings and 576 pockets. The later solves are
+  only judged by the plans that they lead to.
+- On two magnets of that size, with rework free, the plan is within 1 ppm of the best that any
+  counts could do. With a price on rework there's no bound that close, so test/quality.py holds ten
+  magnets near the results that the search reaches today.
+
+The scripts in test/ need Python 3. They follow the printed plans on a separately written
+simulation, and check every figure, with and without gradients.
