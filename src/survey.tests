@@ -108,3 +108,8 @@ test "every row of both files is read, in order" (rows: List<Row>, ends_with_new
     expect parse_pockets(pockets_text + end) fails :no_pockets
   }
 }
+
+test "a no-break space after a tray's name doesn't make it a second tray" {
+  expect pockets_refusal("{pocket_columns}A,1,350,0,0,9,0\nA\u{a0},2,350,0,50,9,0")
+    == "line 3: this tray's name looks like the one on line 2, but has other characters"
+}
