@@ -3,6 +3,7 @@
 
 import csv
 import system
+import unicode
 import vectors { Vec3 }
 
 // Every imaging magnet is well inside this range. A reading outside it is in MHz, mT or gauss by
@@ -111,10 +112,32 @@ spec fn is_pocket_of(pocket: Pocket, row: PocketRow) -> Bool {
     and identical(pocket.gradient, row.gradient_t_per_m)
 }
 
-// A tray's name and a pocket's name pick out one pocket.
+// What a reader can see of a name in the report. That leaves out invisible characters, the kind and
+// number of its spaces, and whether an accent is a character of its own.
+fn appearance(name: Str) -> Text {
+  var visible = ""
+  for c in unicode.format_table([[name]], [:left]).chars {
+    if not unicode.is_default_ignorable(c) { visible.push_char(c) }
+  }
+
+  unicode.nfc(unicode.words(visible).join(" "))
+}
+
+// A reader can pick out one pocket by a tray's name and a pocket's name.
 spec fn has_no_repeats(pockets: [Pocket]) -> Bool {
   every i, one in pockets {
-    every j, other in pockets { i == j or one.tray != other.tray or one.name != other.name }
+    every j, other in pockets {
+      i == j or one.tray != other.tray or appearance(one.name) != appearance(other.name)
+    }
+  }
+}
+
+// What a reader takes for one tray is one tray, so its pull takes in all of its pockets.
+spec fn has_distinct_trays(pockets: [Pocket]) -> Bool {
+  every one in pockets {
+    every other in pockets {
+      one.tray == other.tray or appearance(one.tray) != appearance(other.tray)
+    }
   }
 }
 
@@ -126,6 +149,8 @@ pub fn parse_pockets(text: Str) -> List<Pocket> {
   claim if succeeds {
     result.size >= 1 and has_no_repeats(result) and has_even_gradients(result)
   }
+
+  claim if succeeds { has_distinct_trays(result) }
 
   // Each decoded row gives one pocket, in the file's order.
   claim if succeeds {

@@ -1,3 +1,5 @@
+import random
+
 const reading_columns = "x_mm,y_mm,z_mm,field_t\n"
 const pocket_columns = "tray,pocket,x_mm,y_mm,z_mm,capacity,plates\n"
 
@@ -112,4 +114,50 @@ test "every row of both files is read, in order" (rows: List<Row>, ends_with_new
 test "a no-break space after a tray's name doesn't make it a second tray" {
   expect pockets_refusal("{pocket_columns}A,1,350,0,0,9,0\nA\u{a0},2,350,0,50,9,0")
     == "line 3: this tray's name looks like the one on line 2, but has other characters"
+}
+
+// The ways of writing each sign all look the same when they're printed.
+table Sign | spellings: List<Text> {
+  small    | ["e"]
+  capital  | ["E"]
+  accent   | ["\u{e9}", "e\u{301}", "e\u{200b}\u{301}"]
+  spaced   | ["1 1", "1  1", "1\u{a0}1", "1\u{2009}1", "1 \u{200b} 1"]
+  joined   | ["11", "1\u{ad}1"]
+  control  | ["\u{1}", "\u{1b}", "\u{202e}", "\u{fffd}"]
+}
+
+const invisibles: List<Text> = ["", "\u{200b}", "\u{200e}", "\u{2060}", "\u{feff}"]
+const margins: List<Text> = ["", "\u{a0}", "\u{3000}", "\u{200b}"]
+
+fn spell(signs: [Sign], seed: Int) -> Text {
+  var rng = random.new(seed), name = margins[rng.below(margins.size)]
+  for sign in signs {
+    name.add(sign.spellings[rng.below(sign.spellings.size)])
+    name.add(invisibles[rng.below(invisibles.size)])
+  }
+
+  name + margins[rng.below(margins.size)]
+}
+
+type Signs = List<Sign> where 1 <= it.size <= 3
+
+test "two names are accepted as different just when a reader could tell them apart" (
+  signs: Signs,
+  other_signs: Signs?,
+  seeds: [Int; 2],
+) {
+  (one, other) = (spell(signs, seeds[0]), spell(other_signs else signs, seeds[1]))
+  look_alike = (other_signs else signs) == signs
+  as_trays = pockets_refusal("{pocket_columns}{one},1,350,0,0,9,0\n{other},2,0,350,0,9,0")
+  expect (as_trays == "accepted") == (one == other or not look_alike)
+
+  as_pockets = pockets_refusal("{pocket_columns}A,{one},350,0,0,9,0\nA,{other},0,350,0,9,0")
+  expect as_pockets
+    == if look_alike { "line 3: this pocket is already on line 2" } else { "accepted" }
+}
+
+test "a name that can't be seen is blank" (seed: Int) {
+  blank = spell([], seed)
+  names = each("{blank},1", "A,{blank}")
+  expect pockets_refusal("{pocket_columns}{names},350,0,0,9,0").contains("can't be blank")
 }
