@@ -29,6 +29,8 @@
 - Column names may be in any order and case, other columns are ignored, and cells are trimmed.
 - These are refused: fewer than two readings, no pockets, a pocket that's listed twice or is
   overfull, and gradients for only some pockets.
+- Two trays, or two pockets in a tray, are refused if their names differ only in invisible or control
+  characters, in the kind or number of spaces, or in how an accent is encoded.
 - These are refused as mistakes of units: a reading outside 0.001 to 50 T, a pocket that's no
   further from the center than some reading, and pockets that when full would move a reading by over
   1,000 T, or whose weight or pull would overflow a float.

@@ -1,7 +1,6 @@
 // Words a plan for the physicist.
 
 import math
-import printf
 import unicode
 import ./magnet { Magnet, mean_tesla }
 import ./plan { Plan, spread }
@@ -23,8 +22,9 @@ fn changes(plan: Plan, trays: [Tray]) -> Text {
   }
 
   sections = opened.map(tray => {
-    lines = unicode.format_table(instruction_rows(plan, tray), [:left, :left, :right])
-    "Tray {printf.replace_control_chars(tray.name)}\n{lines}"
+    // The heading is a cell too, so that a name is made safe to print in the same way everywhere.
+    heading = unicode.format_table([["Tray {tray.name}"]], [:left])
+    heading + unicode.format_table(instruction_rows(plan, tray), [:left, :left, :right])
   })
 
   "{summary(plan, opened)}\n{sections.join("\n")}"

@@ -11,7 +11,18 @@ import vectors { Vec3 }
 pub type Tesla = F64 where 0.001 <= it <= 50.0, "must be from 0.001 to 50 tesla"
 pub type Count = Int where it >= 0, "can't be negative"
 type Finite = F64 where it.is_finite(), "must be a finite number"
-type Name = Text where not it.is_empty(), "can't be blank"
+type Name = Text where not appearance(it).is_empty(), "can't be blank"
+
+// What a reader can see of a name in the report. That leaves out invisible characters, the kind and
+// number of its spaces, and whether an accent is a character of its own.
+fn appearance(name: Str) -> Text {
+  var visible = ""
+  for c in unicode.format_table([[name]], [:left]).chars {
+    if not unicode.is_default_ignorable(c) { visible.push_char(c) }
+  }
+
+  unicode.nfc(unicode.words(visible).join(" "))
+}
 
 pub data Reading { position: Vec3<F64>, field: Tesla }
 
@@ -31,6 +42,7 @@ pub type Error =
   | bad_cell(csv.RecordError)
   | overfull(line: Int)
   | repeated_pocket(line: Int, first_line: Int)
+  | lookalike_tray(line: Int, first_line: Int)
   | uneven_gradients(line: Int)
 
 Error is Shown {
@@ -42,6 +54,8 @@ Error is Shown {
       :bad_cell(e) => "line {e.line}: {e.column}: {system.unquoted_line("{e.message}")}"
       :overfull(line) => "line {line}: the pocket has more plates than its capacity"
       :repeated_pocket(line, first) => "line {line}: this pocket is already on line {first}"
+      :lookalike_tray(line, first) =>
+        "line {line}: this tray's name looks like the one on line {first}, but has other characters"
       :uneven_gradients(line) => "line {line}: give a gradient for every pocket or for none"
     }
   }
@@ -112,17 +126,6 @@ spec fn is_pocket_of(pocket: Pocket, row: PocketRow) -> Bool {
     and identical(pocket.gradient, row.gradient_t_per_m)
 }
 
-// What a reader can see of a name in the report. That leaves out invisible characters, the kind and
-// number of its spaces, and whether an accent is a character of its own.
-fn appearance(name: Str) -> Text {
-  var visible = ""
-  for c in unicode.format_table([[name]], [:left]).chars {
-    if not unicode.is_default_ignorable(c) { visible.push_char(c) }
-  }
-
-  unicode.nfc(unicode.words(visible).join(" "))
-}
-
 // A reader can pick out one pocket by a tray's name and a pocket's name.
 spec fn has_no_repeats(pockets: [Pocket]) -> Bool {
   every i, one in pockets {
@@ -161,12 +164,19 @@ pub fn parse_pockets(text: Str) -> List<Pocket> {
   }
 
   var pockets = List<Pocket>(), first_lines = Map<(Text, Text), Int>()
+  var trays = Map<Text, (Text, Int)>()  // Each tray's name and first line, by its appearance.
   each_row(text, (row: PocketRow, line: Int) => {
-    invariant every pocket in pockets { first_lines.has((pocket.tray, pocket.name)) }
+    invariant every pocket in pockets { first_lines.has((pocket.tray, appearance(pocket.name))) }
+    invariant every pocket in pockets {
+      trays.get(appearance(pocket.tray)) is some((name, _)) and name == pocket.tray
+    }
 
     if row.plates > row.capacity { fail Error.overfull(line) }
 
-    key = (row.tray, row.pocket)
+    (tray, tray_line) = trays.get_or_insert(appearance(row.tray), (row.tray, line))
+    if tray != row.tray { fail Error.lookalike_tray(line, tray_line) }
+
+    key = (row.tray, appearance(row.pocket))
     if first_lines.get(key) is some(first_line) { fail Error.repeated_pocket(line, first_line) }
     first_lines[key] = line
 
