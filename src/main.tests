@@ -13,6 +13,7 @@ fn with_files(scene: fn()) {
     ("tilted", "x_mm,y_mm,z_mm,field_t\n100,0,0,1.000002\n-100,0,0,0.999998\n"),
     ("even", "x_mm,y_mm,z_mm,field_t\n100,0,0,1\n-100,0,0,1\n"),
     ("megahertz", "x_mm,y_mm,z_mm,field_t\n100,0,0,63.87\n-100,0,0,63.86\n"),
+    ("tiny", "x_mm,y_mm,z_mm,field_t\n0.1,0,0,1.000002\n-0.1,0,0,0.999998\n"),
     ("pockets", pockets),
     ("overfull", overfull),
     ("meters", meters),
@@ -78,6 +79,13 @@ test "bad files give a reason and no plan" with scenarios {
       == refusal("overfull: line 2: the pocket has more plates than its capacity")
     expect run_command("tilted meters {plates}")
       == refusal("tray A, pocket 1 is inside the sphere of readings: check the units")
+  })
+}
+
+test "readings whose positions are in meters give no plan" with scenarios {
+  with_files(() => {
+    expect run_command("tiny pockets {plates}")
+      == refusal("every reading is within 1 mm of the center: check the units")
   })
 }
 
