@@ -89,6 +89,28 @@ test "readings whose positions are in meters give no plan" with scenarios {
   })
 }
 
+// Each factor turns a figure into another common unit: meters, cubic meters, mT, gauss or MHz.
+test "there's a plan only if no figure is in one of these wrong units" with scenarios {
+  (sphere, bore, volume) = (each(1.0, 1e-3), each(1.0, 1e-3), each(1.0, 1e-9))
+  (field, saturation) = (each(1.0, 1e3, 1e4, 42.58), each(1.0, 1e3, 1e4))
+  readings = "x_mm,y_mm,z_mm,field_t\n{225.0 * sphere},0,0,{1.50003 * field}\n"
+    + "{-225.0 * sphere},0,0,{1.5 * field}\n"
+  pockets = "tray,pocket,x_mm,y_mm,z_mm,capacity,plates\nA,1,{360.0 * bore},0,0,10,0\n"
+  files: [(Str, [u8])] = [("readings", readings), ("pockets", pockets)]
+  is_right = [sphere, bore, volume, field, saturation].all(factor => factor == 1.0)
+
+  scenarios.run(main, autostart: false, files: files, () => {
+    plate = "--plate-volume {20.0 * volume} --saturation {2.15 * saturation}"
+    outcome = run_command("readings pockets {plate}")
+    if is_right {
+      expect outcome.exit_code == 0 and outcome.stdout.starts_with("Change 1 pocket")
+    } else {
+      has_bad_option = volume != 1.0 or saturation != 1.0
+      expect outcome.exit_code == (if has_bad_option { 2 } else { 1 }) and outcome.stdout == ""
+    }
+  })
+}
+
 test "bad options are refused" with scenarios {
   with_files(() => {
     for options in ["", "--plate-volume 0", "--plate-volume nan", "{plates} --iron-price -1"] {
