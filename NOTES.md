@@ -31,6 +31,7 @@
   overfull, and gradients for only some pockets.
 - Two trays, or two pockets in a tray, are refused if their names differ only in invisible or control
   characters, in the kind or number of spaces, or in how an accent is encoded.
-- These are refused as mistakes of units: a reading outside 0.001 to 50 T, a pocket that's no
-  further from the center than some reading, and pockets that when full would move a reading by over
-  1,000 T, or whose weight or pull would overflow a float.
+- These are refused as mistakes of units: a reading outside 0.001 to 50 T, readings that are all
+  within 1 mm of the center, a pocket that's no further from the center than some reading, a plate
+  under 0.001 cubic mm, a saturation over 5 T, and pockets that when full would move a reading by
+  over 1,000 T, or whose weight or pull would overflow a float.

@@ -11,6 +11,9 @@ const femtoteslas_per_tesla = 1e15
 // and every difference between two, inside an Int.
 const max_reach = 1e18
 
+// In mm. No probe maps a smaller sphere, so readings inside it are in meters by mistake.
+const least_radius = 1.0
+
 pub type Magnet {
   pub readonly plate: Plate,
   pub readonly pockets: List<Pocket>,
@@ -38,13 +41,14 @@ spec fn is_rounded(femtoteslas: Int, tesla: F64) -> Bool {
   (tesla * 1e15).round().to_int() == femtoteslas
 }
 
-pub type Error = inside_sphere(Pocket) | too_strong | too_heavy
+pub type Error = inside_sphere(Pocket) | tiny_sphere | too_strong | too_heavy
 
 Error is Shown {
   fn text(self) -> LogLine {
     match self {
       :inside_sphere(pocket) =>
         "tray {pocket.tray}, pocket {pocket.name} is inside the sphere of readings: check the units"
+      :tiny_sphere => "every reading is within 1 mm of the center: check the units"
       :too_strong => "full pockets would move the field by over 1,000 tesla: check the units"
       :too_heavy => "the weight of full pockets or the pull on them is too large: check the units"
     }
@@ -66,6 +70,8 @@ pub fn Magnet.new(readings: [Reading], take pockets: List<Pocket>, plate: Plate)
       fail Error.inside_sphere(pocket)
     }
   }
+
+  if readings.all(reading => reading.position.length() < least_radius) { fail Error.tiny_sphere }
 
   for reading in readings {
     reach = math.sum_of(

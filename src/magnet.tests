@@ -17,6 +17,13 @@ test "a pocket on or inside the sphere of readings is refused" {
   expect build(pocket("A", "1", each(100.0, 0.35, -99.0), 0.0, 0.0)) fails :inside_sphere(_)
 }
 
+test "a sphere is refused if its radius is under 1 mm, and one reading may be at the center" {
+  center = reading(0.0, 0.0, 0.0, 0.0)
+  pockets: List<Pocket> = [pocket("A", "1", 200.0, 0.0, 0.0)]
+  expect Magnet([center, reading(0.0, 0.999, 0.0, 1.0)], pockets, unit_plate) fails :tiny_sphere
+  expect Magnet([center, reading(0.0, 1.0, 0.0, 1.0)], pockets, unit_plate).measured.size == 2
+}
+
 test "plates whose field would overflow are refused" {
   ordinary = pocket("A", "1", 200.0, 0.0, 0.0)
   expect build(Pocket { ..ordinary, capacity: Int.max_value() }) fails :too_strong

@@ -1,11 +1,17 @@
 import cli
 import io
 import ./magnet { Magnet }
-import ./plate { Plate, Positive }
+import ./plate { Plate }
 import ./prices { Price, Prices }
 import ./report { report }
 import ./search { find_plan }
 import ./survey { Pocket, Reading }
+
+// A smaller plate is a speck, so its volume is in cubic meters by mistake.
+type Volume = F64 where it >= 0.001 and it.is_finite(), "must be 0.001 cubic mm or more"
+
+// No alloy of iron reaches 2.5 T, so a figure above this range is in mT or gauss by mistake.
+type Saturation = F64 where 0.0 < it <= 5.0, "must be above 0 and at most 5 tesla"
 
 // Chooses how many iron plates go in each pocket of an imaging magnet, to even out its field.
 data Options {
@@ -14,10 +20,10 @@ data Options {
   // CSV of tray, pocket, x_mm, y_mm, z_mm, capacity, plates and, if known, gradient_t_per_m
   pockets: cli.File,
 
-  plate_volume: Positive,       // the volume of one plate, in cubic mm
-  saturation: Positive = 2.15,  // the iron's saturation, in tesla
-  iron_price: Price = 1.0,      // the ppm that adding a kilogram has to gain
-  rework_price: Price = 0.01,   // the ppm that opening a pocket has to gain
+  plate_volume: Volume,           // the volume of one plate, in cubic mm
+  saturation: Saturation = 2.15,  // the iron's saturation, in tesla
+  iron_price: Price = 1.0,        // the ppm that adding a kilogram has to gain
+  rework_price: Price = 0.01,     // the ppm that opening a pocket has to gain
 }
 
 Options is cli.Cli {

@@ -142,7 +142,7 @@ data OddPocket { x: Finite, z: Finite, plates: Count, capacity: Count, gradient:
 data OddReading { x: i8, z: i8, field: Tesla }
 type OddPockets = List<OddPocket> where 1 <= it.size <= 4
 
-// The files and the command line allow all of these, from the tiniest number to the largest.
+// This draws all that the files and the command line allow, from the tiniest number to the largest.
 test "any magnet that's accepted gets a plan, and that can be printed" (
   odd_pockets: OddPockets,
   odd_readings: [OddReading; 3],
@@ -163,6 +163,11 @@ test "any magnet that's accepted gets a plan, and that can be printed" (
       gradient: odd.gradient,
     }
   })
+
+  if odd_readings.all(odd => odd.x == 0 and odd.z == 0) {
+    expect Magnet(readings, pockets, plate) fails :tiny_sphere
+    return
+  }
 
   magnet = Magnet(readings, pockets, plate) catch :too_strong | :too_heavy { return }
   printed = report(find_plan(magnet, prices))
