@@ -86,6 +86,16 @@ test "a change that misses its price by less than the search's least gain isn't 
   expect_each_change_pays(find_plan(magnet, prices), prices)
 }
 
+// Emptying pocket 16 gains 20 ppm, though its first plate gains far less than the price.
+test "the trays aren't left alone when several plates in one pocket would pay for opening it" {
+  (magnet, _) = scanner(29)
+  prices = Prices { iron: 1.0, rework: 15.0 }
+  var emptied = magnet.present_counts()
+  emptied[16] = 0
+  expect prices.total(magnet, emptied) < prices.total(magnet, magnet.present_counts()) - 5.0
+  expect prices.total(magnet, find_plan(magnet, prices).counts) <= prices.total(magnet, emptied)
+}
+
 type Exponent = Int where -4 <= it <= 3
 type Several = Int where 1 <= it <= 40
 
