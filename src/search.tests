@@ -116,6 +116,45 @@ test "every change pays for itself, with any pockets and plates of any size" (
   expect_each_change_pays(find_plan(magnet, prices), prices)
 }
 
+// The least total of these counts and of all that differ from them in just one pocket. In a pocket
+// that holds thousands, it tries a hundred evenly spaced counts.
+fn best_with_one_change(magnet: Magnet, prices: Prices, counts: [Int]) -> F64 {
+  var best = prices.total(magnet, counts)
+  for at, pocket in magnet.pockets {
+    var other = copy counts
+    for count in 0..=pocket.capacity by max(pocket.capacity / 100, 1) {
+      other[at] = count
+      best = min(best, prices.total(magnet, other))
+    }
+  }
+
+  best
+}
+
+type Dozen = Int where 1 <= it <= 12
+
+// Rework is priced as a share of the present spread, since the hard cases are where few pockets
+// pay.
+test "no change to one pocket beats the plan, whether it's made instead or as well" (
+  seed: Int,
+  pockets: Dozen,
+  readings: Dozen,
+  volume: Exponent,
+  iron: Exponent?,
+  rework: u8,
+) {
+  magnet = scattered(seed, pockets, readings + 1, 10.0.powi(volume))
+  prices = Prices {
+    iron: iron.map(exponent => 10.0.powi(exponent)) else 0.0,
+    rework: F64(rework) / 500.0 * magnet.ppm(spread(magnet.measured)),
+  }
+
+  counts = find_plan(magnet, prices).counts
+  total = prices.total(magnet, counts)
+  expect total < best_with_one_change(magnet, prices, magnet.present_counts()) + 0.001
+  expect total < best_with_one_change(magnet, prices, counts) + 0.001
+}
+
 type Offset = Int where -20 <= it <= 20
 type Few = Int where 0 <= it <= 3
 data Slot { height: Few, plates: Few, room: Few }
