@@ -45,7 +45,7 @@ each pocket, from the magnet's maker. Without it, the pull is the most for each 
 | `--iron-price` | The ppm that adding a kilogram has to gain | 1 |
 | `--rework-price` | The ppm that opening a pocket has to gain | 0.01 |
 
-With `--rework-price 1`, the example changes only 6 pockets, and reaches 12.40 ppm. For another
+With `--rework-price 1`, the example changes only 6 pockets, and reaches 11.95 ppm. For another
 pass, put the new counts in the pockets file and take new readings.
 
 It exits with 0 for a plan, even one that leaves the trays alone, with 2 for a bad command line and
@@ -54,9 +54,9 @@ with 1 for any other failure.
 ## How it works
 Each plate is a saturated point dipole along z. The command minimizes the peak-to-peak spread plus
 the two prices by linear programming. It rounds one pocket at a time, solving again so that the
-others make up for it, and then tries moving plates singly and in pairs. The plan is the best that
-it found, which may not be the best there is. 576 readings and 576 pockets take about 2 seconds, and
-2,304 readings and 1,440 pockets about half a minute.
+others make up for it. Then it gives each pocket its best count in turn, and tries moving plates in
+pairs. The plan is the best that it found, which may not be the best there is. 576 readings and 576
+pockets take about 2 seconds, and 2,304 readings and 1,440 pockets about half a minute.
 
 The prediction is for the points that were measured, so take enough of them to show the field's
 shape. The pull is along the bore, on a seated tray. A tray on its way in or out passes through
@@ -81,6 +81,7 @@ The search leaves out what fails that check, and it's proved that no plan gets p
 a gain and a price is only tested.
 
 How good the plans are is only tested:
+- On drawn magnets, no change to a single pocket beats the plan, made instead of it or on top of it.
 - The linear program's first solve meets a lower bound, which shows that it reached its optimum.
   That's tried on drawn magnets, and on six with 576 readings and 576 pockets. The later solves are
   only judged by the plans that they lead to.

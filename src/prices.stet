@@ -15,7 +15,11 @@ pub data Prices {
 // The price of adding `change` plates to one pocket, or of removing them if it's negative.
 pub fn Prices.of_change(self, magnet: Magnet, change: Int) -> F64 {
   if change == 0 { return 0.0 }
-  @rework + @iron * (magnet.plate.kilograms() * F64(max(change, 0)))
+  @rework + @of_iron(magnet, max(change, 0))
+}
+
+pub fn Prices.of_iron(self, magnet: Magnet, plates: Int) -> F64 {
+  @iron * (magnet.plate.kilograms() * F64(plates))
 }
 
 pub fn Prices.total(self, magnet: Magnet, counts: [Int]) -> F64 {

@@ -1,4 +1,4 @@
-// Improves whole counts by small moves, for as long as one lowers the total price.
+// Improves whole counts one or two pockets at a time, for as long as one lowers the total price.
 
 import ./magnet { Magnet }
 import ./plan { fits, predict, spread }
@@ -32,7 +32,7 @@ pub fn refine(magnet: Magnet, prices: Prices, take counts: List<Int>) -> List<In
   var search = Search { magnet, prices, field: predict(magnet, counts), counts }
   search.review_field()
   for _ in 0..max_passes {
-    if not (search.try_single_moves() or search.try_pairs() or search.undo_unpaid()) { break }
+    if not (search.try_best_counts() or search.try_pairs() or search.undo_unpaid()) { break }
   }
 
   _ = search.undo_unpaid()  // The passes may have run out first.
@@ -52,13 +52,55 @@ fn Search.moves(self) -> List<Move> {
   moves
 }
 
-fn Search.try_single_moves(edit self) -> Bool {
+// Gives each pocket its best count in turn, starting with those that gain the most. It takes many
+// plates at once, since the first alone seldom repays opening a pocket.
+fn Search.try_best_counts(edit self) -> Bool {
+  totals = List.filled_by(@counts.size, at => @total_after(@best_move(at)))
   var improved = false
-  for move in @moves() {
-    if @try_moves([move]) { improved = true }
+  for at in List.filled_by(totals.size, at => at).sorted_by(at => totals[at]) {
+    if @try_moves([@best_move(at)]) { improved = true }
   }
 
   improved
+}
+
+// The best move in one pocket, while the others stay as they are.
+fn Search.best_move(self, at: Size) -> Move {
+  pocket = @magnet.pockets[at]
+
+  // The spread is convex in the count, so no plate gains more than the one before it. Ties go to
+  // the smaller change.
+  best_if_opened = pocket.capacity.partition_point(count => {
+    without = Move { pocket: at, plates: count - @counts[at] }
+    with_next = Move { ..without, plates: without.plates + 1 }
+    gain = @magnet.ppm(@spread_after(without) - @spread_after(with_next))
+    if count < pocket.plates { gain >= 0.0 } else { gain > @prices.of_iron(@magnet, 1) }
+  })
+
+  opened = Move { pocket: at, plates: best_if_opened - @counts[at] }
+  shut = Move { pocket: at, plates: pocket.plates - @counts[at] }
+  if @total_after(opened) < @total_after(shut) { opened } else { shut }
+}
+
+// The spread after a move, plus what the move adds to the price.
+fn Search.total_after(self, move: Move) -> F64 {
+  @magnet.ppm(@spread_after(move)) + @added_price(move)
+}
+
+fn Search.spread_after(self, move: Move) -> Int {
+  effect = @magnet.effects[move.pocket]
+  var low = Int.max_value(), high = Int.min_value()
+  for reading, before in @field {
+    value = before + move.plates * effect[reading]
+    (low, high) = (min(low, value), max(high, value))
+  }
+
+  high - low
+}
+
+fn Search.added_price(self, move: Move) -> F64 {
+  change = @counts[move.pocket] - @magnet.pockets[move.pocket].plates
+  @prices.of_change(@magnet, change + move.plates) - @prices.of_change(@magnet, change)
 }
 
 // Near the optimum, one plate alone nearly always does harm, but a second can cancel most of that.
@@ -88,10 +130,7 @@ fn Search.try_moves(edit self, moves: [Move]) -> Bool {
     pocket = @magnet.pockets[move.pocket]
     count = @counts[move.pocket]
     if not (-count <= move.plates <= pocket.capacity - count) { return false }
-
-    change = count - pocket.plates
-    allowed_spread -= @prices.of_change(@magnet, change + move.plates)
-      - @prices.of_change(@magnet, change)
+    allowed_spread -= @added_price(move)
   }
 
   if not @stays_within(moves, allowed_spread) { return false }

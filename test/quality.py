@@ -16,9 +16,9 @@ CASES = [
     (5, 60, 0.01, 2.80),
     (6, 0, 0.2, 18.03),
     (7, 10, 0.2, 20.65),
-    (8, 0, 0, 3.68),
+    (8, 0, 0, 3.64),
     (9, 10, 0, 1.11),
-    (10, 0, 1, 61.20),
+    (10, 0, 1, 60.96),
     (11, 30, 0.05, 7.06),
 ]
 
