@@ -1,6 +1,17 @@
 # Notes
 
 ## Open questions
+- **Should too few readings be refused, or warned of?** Any two are accepted, and the plan evens
+  only the points that were read. On a simulated magnet with 576 pockets and a true spread of
+  157 ppm, 64 readings predicted 0.6 ppm and gave 178. With 144 it was 1.2 and 37, and with 576 it
+  was 1.8 and 2.2. A minimum would need the owner's figure.
+- **Should the magnet's nominal field and the sphere's size be options?** Without them, a magnet
+  under 1.17 T that's read in MHz passes for a stronger one. At 0.55 T, following that plan took
+  129 ppm to 5,287. Positions in cm and a plate in cubic cm pass too.
+- **Should a wild reading be refused?** Every reading is believed. A file whose last figure was cut
+  to 1.4 gave a plan that moves 299 plates, and only its spread of 66,682 ppm gave it away.
+- **May two pockets have the same position?** They may now, in case they're layers of one slot. So a
+  copied row whose position wasn't changed goes unnoticed.
 - **Where does the pull on a tray come from?** It depends on the field's gradient at the pockets,
   and readings on a sphere can't give that: the field there is even by design, and says little
   about the field out by the coils. So the pockets file may give each pocket's gradient, from the
@@ -26,11 +37,13 @@
   mean, and prints the new one.
 - The plates and iron in the table of pulls are those after the change. Iron weighs 7.87 g/cm³.
 - Trays and pockets are printed in the order of the pockets file. Their names are case-sensitive.
-- Column names may be in any order and case, other columns are ignored, and cells are trimmed.
+- Column names may be in any order and case, but no two may be the same. Other columns are ignored,
+  and cells are trimmed.
 - These are refused: fewer than two readings, no pockets, a pocket that's listed twice or is
   overfull, and gradients for only some pockets.
-- Two trays, or two pockets in a tray, are refused if their names differ only in invisible or control
-  characters, in the kind or number of spaces, or in how an accent is encoded.
+- Two trays, or two pockets in a tray, are refused if their names differ only in invisible
+  characters, in which control character they hold, in the kind or number of spaces, or in how an
+  accent is encoded. Letters that look alike in two alphabets count as different.
 - These are refused as mistakes of units: a reading outside 0.001 to 50 T, readings that are all
   within 1 mm of the center, a pocket that's no further from the center than some reading, a plate
   under 0.001 cubic mm, a saturation over 5 T, and pockets that when full would move a reading by

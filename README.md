@@ -58,16 +58,21 @@ others make up for it. Then it gives each pocket its best count in turn, and tri
 pairs. The plan is the best that it found, which may not be the best there is. 576 readings and 576
 pockets take about 2 seconds, and 2,304 readings and 1,440 pockets about half a minute.
 
-The prediction is for the points that were measured, so take enough of them to show the field's
-shape. The pull is along the bore, on a seated tray. A tray on its way in or out passes through
-other gradients, and can be pulled much harder.
+The prediction is only for the points that were measured. With far fewer readings than pockets, it
+can look excellent while the field between those points gets worse. On a simulated magnet with 576
+pockets, 144 readings were too few, and 576 were enough.
+
+Not every wrong unit can be caught, so check that the report's mean is your magnet's field in tesla.
+
+The pull is along the bore, on a seated tray. A tray on its way in or out passes through other
+gradients, and can be pulled much harder.
 
 ## How far to trust it
 Nothing has been tried on a real magnet.
 
 | Proved, for any plan | Where the proof stops, and only tests go on |
 |-|-|
-| Each decoded row becomes one reading or pocket, with that row's values. No pocket is there twice, and all have a gradient or none does. | Splitting the CSV into rows, decoding the cells, and that good files are accepted |
+| Each decoded row becomes one reading or pocket, with that row's values. No two trays, or pockets in a tray, have names that look the same. All pockets have a gradient or none does. | Splitting the CSV into rows, decoding the cells, working out how a name looks, and that good files are accepted |
 | The plan that's reported is for the two files, the plate and the prices on the command line. Its magnet has every reading and pocket, in order. A refused file gives no plan, and the exit code is 0 only if the report was written. | Refusing mistakes of units, other than a pocket inside the sphere |
 | Every pocket ends up with a whole number of plates within its capacity, whatever the solver answers. | That the solver finishes with an answer |
 | No instruction removes a plate that isn't there or adds one that won't fit, and the instructions lead to exactly the plan's counts. | |
@@ -88,6 +93,10 @@ How good the plans are is only tested:
 - On two magnets of that size, with rework free, the plan is within 1 ppm of the best that any
   counts could do. With a price on rework there's no bound that close, so test/quality.py holds ten
   magnets near the results that the search reaches today.
+- Where one plate is coarse next to the spread, rounding can cost much more. On simulated magnets, a
+  plan's spread and price were up to half as high again as those of one found at another
+  `--rework-price`, so it's worth trying a few.
 
 The scripts in test/ need Python 3. They follow the printed plans on a separately written
-simulation, and check every figure, with and without gradients.
+simulation, and check every figure, with and without gradients. slow/large.py does so for the largest
+magnet, and is run by hand.

@@ -89,7 +89,8 @@ test "readings whose positions are in meters give no plan" with scenarios {
   })
 }
 
-// Each factor turns a figure into another common unit: meters, cubic meters, mT, gauss or MHz.
+// Each factor turns a figure into another common unit: meters, cubic meters, mT, gauss or MHz. A
+// much weaker magnet's field in MHz would pass for tesla, which is an open question in NOTES.md.
 test "there's a plan only if no figure is in one of these wrong units" with scenarios {
   (sphere, bore, volume) = (each(1.0, 1e-3), each(1.0, 1e-3), each(1.0, 1e-9))
   (field, saturation) = (each(1.0, 1e3, 1e4, 42.58), each(1.0, 1e3, 1e4))
