@@ -11,7 +11,7 @@ import ./survey { Pocket, Reading }
 pub const unit_plate = Plate { volume: 6.283185307179586, saturation: 2.0 }
 
 pub fn reading(x: F64, y: F64, z: F64, ppm: F64) -> Reading {
-  Reading { position: vectors.vec3(x, y, z), field: 1.0 + ppm * 1e-6 }
+  Reading { position: vectors.vec3(x, y, z), field: 1.0 + ppm * 1e-6, line: 2 }
 }
 
 pub fn pocket(tray: Str, name: Str, x: F64, y: F64, z: F64, plates: Int = 0) -> Pocket {
@@ -54,7 +54,7 @@ pub fn scanner(seed: Int) -> (Magnet, List<Int>) {
       field += F64(one.plates - ideal[index]) * plate.field_at(position - one.position)
     }
 
-    Reading { position, field }
+    Reading { position, field, line: at + 2 }
   })
 
   (Magnet(readings, pockets, plate) catch e { panic("{e}") }, ideal)
@@ -78,10 +78,10 @@ pub fn scattered(seed: Int, pocket_count: Size, reading_count: Size, volume: F64
   }
 
   size = 10.0.pow(4.0 * rng.float() - 8.0)
-  for _ in 0..reading_count {
+  for at in 0..reading_count {
     position = on_sphere(edit rng, 200.0)
     shape = position.x / 200.0 + (position.z / 200.0).powi(2) + 0.05 * rng.float()
-    readings.push(Reading { position, field: 1.5 + size * shape })
+    readings.push(Reading { position, field: 1.5 + size * shape, line: at + 2 })
   }
 
   Magnet(readings, pockets, Plate { volume, saturation: 2.15 }) catch e { panic("{e}") }
@@ -114,7 +114,7 @@ pub fn full_scanner(seed: Int, most_plates: Int) -> Magnet {
     position = vectors.vec3(ring * angle.cos(), ring * angle.sin(), 225.0 * polar.cos())
     var field = 1.5 + 5e-7 * rng.float()
     for (plates, source) in sources { field += plates * plate.field_at(position - source) }
-    readings.push(Reading { position, field })
+    readings.push(Reading { position, field, line: at + 2 })
   }
 
   Magnet(readings, pockets, plate) catch e { panic("{e}") }

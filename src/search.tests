@@ -201,6 +201,7 @@ test "any magnet that's accepted gets a plan, and that can be printed" (
   readings = odd_readings.map(odd => Reading {
     position: vectors.vec3(F64(odd.x), 0.0, F64(odd.z)),
     field: odd.field,
+    line: 2,
   })
 
   pockets = List.filled_by(odd_pockets.size, at => {

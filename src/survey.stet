@@ -24,7 +24,11 @@ fn appearance(name: Str) -> Text {
   unicode.nfc(unicode.words(visible).join(" "))
 }
 
-pub data Reading { position: Vec3<F64>, field: Tesla }
+pub data Reading {
+  position: Vec3<F64>,
+  field: Tesla,
+  line: Int,  // Where it is in its file, counting the header and blank lines.
+}
 
 pub data Pocket {
   tray: Text,
@@ -108,9 +112,9 @@ pub fn parse_readings(text: Str) -> List<Reading> {
   }
 
   var readings = List<Reading>()
-  each_row(text, (row: ReadingRow, _line: Int) => {
+  each_row(text, (row: ReadingRow, line: Int) => {
     position = vectors.vec3(row.x_mm, row.y_mm, row.z_mm)
-    readings.push(Reading { position, field: row.field_t })
+    readings.push(Reading { position, field: row.field_t, line })
   })
 
   if readings.size < 2 { fail Error.too_few_readings }

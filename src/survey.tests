@@ -16,8 +16,8 @@ fn pockets_refusal(text: Str) -> Text {
 test "readings are found by column name, whatever the order, case and spacing" {
   text = "\u{feff}Field_T, probe, z_mm, y_mm, x_mm\r\n1.5, a, 3, 2, 1\r\n\r\n1.501,b,-2e2,0,0\r\n"
   expect parse_readings(text) == [
-    Reading { position: vectors.vec3(1.0, 2.0, 3.0), field: 1.5 },
-    Reading { position: vectors.vec3(0.0, 0.0, -200.0), field: 1.501 },
+    Reading { position: vectors.vec3(1.0, 2.0, 3.0), field: 1.5, line: 2 },
+    Reading { position: vectors.vec3(0.0, 0.0, -200.0), field: 1.501, line: 4 },
   ]
 }
 
@@ -79,12 +79,14 @@ data Row { tray: u8, x: i16, y: i16, z: i16, plates: u8, room: u8, after_blank_l
 test "every row of both files is read, in order" (rows: List<Row>, ends_with_newline: Bool) {
   var readings_text = "z_mm,field_t,x_mm,y_mm", readings = List<Reading>()
   var pockets_text = "plates,z_mm,pocket,y_mm,capacity,x_mm,tray", pockets = List<Pocket>()
+  var line = 1
   for at, row in rows {
     gap = if row.after_blank_line { "\n\n" } else { "\n" }
+    line += gap.size
     position = vectors.vec3(F64(row.x), F64(row.y), F64(row.z))
     field = 1.5 + F64(row.tray) / 1024.0
     readings_text.add("{gap}{row.z},{field},{row.x},{row.y}")
-    readings.push(Reading { position, field })
+    readings.push(Reading { position, field, line })
 
     capacity = Int(row.plates) + row.room
     pockets_text.add("{gap}{row.plates},{row.z},{at},{row.y},{capacity},{row.x},{row.tray}")
