@@ -120,3 +120,57 @@ test "bad options are refused" with scenarios {
     }
   })
 }
+
+const reading_columns = "x_mm,y_mm,z_mm,field_t\n"
+const pocket_columns = "tray,pocket,x_mm,y_mm,z_mm,capacity,plates\n"
+const one_pocket = "1,1,360,0,0,6,1\n"
+
+// Shims a magnet whose two files have these rows.
+fn shim(readings: Str, pockets: Str, options: Str = "") -> CommandResult {
+  scenarios.write_file("r.csv", reading_columns + readings)
+  scenarios.write_file("p.csv", pocket_columns + pockets)
+  run_command("r.csv p.csv --plate-volume 200 {options}")
+}
+
+test "a 0.55 T magnet that's read in MHz gets no plan" with scenarios {
+  with_files(() => {
+    expect shim("200,0,0,23.4176\n-200,0,0,23.4172\n", one_pocket)
+      == refusal("r.csv: line 2: 23.4176 T is over 12 T: check the units, or give --nominal-field")
+  })
+}
+
+test "readings that contradict the stated field or sphere get no plan" with scenarios {
+  with_files(() => {
+    expect shim("200,0,0,2.7251\n-200,0,0,2.7249\n", one_pocket, "--nominal-field 0.064")
+      == refusal("r.csv: line 2: found 2.7251 T, but expected 0.064 T: check the units")
+    expect shim("20,0,0,1.500025\n-20,0,0,1.5\n", one_pocket, "--sphere-diameter 400")
+      == refusal("r.csv: found a sphere 40 mm across, but expected 400 mm: check the units")
+  })
+}
+
+test "a magnet over 12 T gets a plan once its field is stated" with scenarios {
+  expected = """
+    Change 1 pocket in 1 tray. Plates to add: 3, to remove: 0.
+
+    Tray 1
+      pocket 1  add  3  (1 -> 4)
+
+    Field at 2 readings          now   predicted
+      peak to peak (ppm)        1.77        0.04
+      rms (ppm)                 0.89        0.02
+      mean (T)            14.1000125  14.0999997
+
+    Most pull on each tray, in newtons for each T/m of gradient (no gradients were given)
+      tray  plates  iron (kg)  pull now  pull after
+      1          4      0.006       0.3         1.4
+      2          2      0.003       0.7         0.7
+
+    """
+
+  with_files(() => {
+    pockets = "1,1,360,0,0,6,1\n1,2,360,0,100,0,0\n2,1,0,360,0,3,2\n"
+    options = "--nominal-field 14 --sphere-diameter 420"
+    expect shim("200,0,0,14.100025\n-200,0,0,14.1\n", pockets, options)
+      == CommandResult { stdout: expected }
+  })
+}
