@@ -1,10 +1,11 @@
 import cli
 import io
 import ./magnet { Magnet }
-import ./plate { Plate }
+import ./plate { Plate, Positive }
 import ./prices { Price, Prices }
 import ./report { report }
 import ./search { find_plan }
+import ./stated { Stated }
 import ./survey { Pocket, Reading }
 
 // A smaller plate is a speck, so its volume is in cubic meters by mistake.
@@ -24,6 +25,9 @@ data Options {
   saturation: Saturation = 2.15,  // the iron's saturation, in tesla
   iron_price: Price = 1.0,        // the ppm that adding a kilogram has to gain
   rework_price: Price = 0.01,     // the ppm that opening a pocket has to gain
+
+  nominal_field: Positive?,    // refuse readings over 10% from this field, in tesla
+  sphere_diameter: Positive?,  // refuse a sphere of readings over 10% from this size, in mm
 }
 
 Options is cli.Cli {
@@ -32,8 +36,12 @@ Options is cli.Cli {
   plate_volume as "--plate-volume MM3",
   saturation as "--saturation TESLA",
   iron_price as "--iron-price PPM",
-  rework_price as "--rework-price PPM"
+  rework_price as "--rework-price PPM",
+  nominal_field as "--nominal-field TESLA",
+  sphere_diameter as "--sphere-diameter MM"
 }
+
+fn Options.stated(self) -> Stated { Stated { field: @nominal_field, diameter: @sphere_diameter } }
 
 // Whatever is printed is the report of the plan for the command line's magnet and prices.
 claim before io.write_stdout(printed) {
@@ -95,6 +103,7 @@ fn read_magnet(options: Options) -> Magnet {
         readings_file.path() == options.readings.path()
           and pockets_file.path() == options.pockets.path()
           and result.is_made_from(readings, pockets)
+          and options.stated().agrees_with(readings)
       }
     }
   }

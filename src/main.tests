@@ -174,3 +174,62 @@ test "a magnet over 12 T gets a plan once its field is stated" with scenarios {
       == CommandResult { stdout: expected }
   })
 }
+
+test "a stated field or sphere has to be a finite number above 0" with scenarios {
+  option = each("--nominal-field", "--sphere-diameter")
+  figure = each("0", "-0", "-1.5", "nan", "inf", "1e999", "1.5T")
+  with_files(() => {
+    outcome = run_command("tilted pockets {plates} {option} {figure}")
+    expect outcome.exit_code == 2 and outcome.stdout == "" and outcome.stderr.contains(option)
+  })
+}
+
+// How a figure compares with the one that's expected.
+table Share | millionths: Int | is_allowed: Bool {
+  same      | 1_000_000       | true
+  lowest    | 900_000         | true
+  highest   | 1_100_000       | true
+  too_low   | 899_999         | false
+  too_high  | 1_100_001       | false
+  tenth     | 100_000         | false
+  megahertz | 42_577_478      | false
+}
+
+// Written out as a decimal, as a file would have it.
+fn Share.of_thousandths(self, thousandths: Int) -> Text { "{@millionths * thousandths}e-9" }
+
+type Millitesla = Int where 10 <= it <= 45_000
+type Step = Int where 2_000 <= it <= 60_000
+
+test "there's a plan just when the readings agree with the stated field and sphere" (
+  field: Millitesla,
+  step: Step,
+  odd_field: Share,
+  odd_row: Bool,
+  radius: Share,
+  states_field: Bool,
+  states_sphere: Bool,
+) with scenarios {
+  // The furthest reading is five steps out, along a 3-4-5 triangle. Another is at the center.
+  usual = "0,0,0,{field}e-3\n"
+  odd = "0,-{radius.of_thousandths(3 * step)},{radius.of_thousandths(4 * step)},"
+    + "{odd_field.of_thousandths(field)}\n"
+  readings = if odd_row { odd + usual } else { usual + odd }
+  pockets = "1,1,20000,0,0,6,1\n"
+  options = (if states_field { "--nominal-field {field}e-3 " } else { "" })
+    + (if states_sphere { "--sphere-diameter {step}e-2" } else { "" })
+
+  highest = max(odd_field.millionths, 1_000_000) * field
+  is_in_range = highest <= 50_000_000_000
+  has_right_field = if states_field { odd_field.is_allowed } else { highest <= 12_000_000_000 }
+  with_files(() => {
+    outcome = shim(readings, pockets, options)
+    if is_in_range and has_right_field and (radius.is_allowed or not states_sphere) {
+      expect outcome.exit_code == 0
+      if highest <= 12_000_000_000 { expect outcome == shim(readings, pockets) }
+    } else {
+      expect outcome.exit_code == 1 and outcome.stdout == ""
+      expect outcome.stderr.contains(if is_in_range { "check the units" } else { "to 50 tesla" })
+    }
+  })
+}

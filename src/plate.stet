@@ -7,7 +7,7 @@ import vectors { Vec3 }
 const vacuum_permeability = 4e-7 * pi  // T m/A
 const iron_density = 7.87e-6           // kg per cubic mm
 
-type Positive = F64 where it > 0.0 and it.is_finite(), "must be a number above 0"
+pub type Positive = F64 where it > 0.0 and it.is_finite(), "must be a number above 0"
 
 pub data Plate {
   volume: Positive,      // cubic mm
