@@ -5,9 +5,6 @@
   only the points that were read. On a simulated magnet with 576 pockets and a true spread of
   157 ppm, 64 readings predicted 0.6 ppm and gave 178. With 144 it was 1.2 and 37, and with 576 it
   was 1.8 and 2.2. A minimum would need the owner's figure.
-- **Should the magnet's nominal field and the sphere's size be options?** Without them, a magnet
-  under 1.17 T that's read in MHz passes for a stronger one. At 0.55 T, following that plan took
-  129 ppm to 5,287. Positions in cm and a plate in cubic cm pass too.
 - **Should a wild reading be refused?** Every reading is believed. A file whose last figure was cut
   to 1.4 gave a plan that moves 299 plates, and only its spread of 66,682 ppm gave it away.
 - **May two pockets have the same position?** They may now, in case they're layers of one slot. So a
@@ -28,6 +25,7 @@
    program's fractions.
 4. I'm only told to touch the trays if the predicted spread is less than the present one.
 5. A file that can't describe a magnet is refused with the reason, and gives no plan.
+6. I never get a plan for readings that contradict the field or the sphere that I stated.
 
 ## Other rules
 - A change isn't made unless it evens the field by more than its price. That holds for the plan as
@@ -48,3 +46,7 @@
   within 1 mm of the center, a pocket that's no further from the center than some reading, a plate
   under 0.001 cubic mm, a saturation over 5 T, and pockets that when full would move a reading by
   over 1,000 T, or whose weight or pull would overflow a float.
+- A figure that's just 10% from the stated field or sphere is accepted. The comparison allows one
+  more part in 10¹⁵, for the rounding of decimals to floats.
+- A reading over 50 T is refused as out of range. That message doesn't name `--nominal-field`, which
+  couldn't help.

@@ -44,12 +44,26 @@ each pocket, from the magnet's maker. Without it, the pull is the most for each 
 | `--saturation` | The iron's saturation, in tesla | 2.15 |
 | `--iron-price` | The ppm that adding a kilogram has to gain | 1 |
 | `--rework-price` | The ppm that opening a pocket has to gain | 0.01 |
+| `--nominal-field` | The magnet's field, in tesla, to check the readings by | none |
+| `--sphere-diameter` | The size of the sphere of readings, in mm, to check their positions by | none |
 
 With `--rework-price 1`, the example changes only 6 pockets, and reaches 11.95 ppm. For another
 pass, put the new counts in the pockets file and take new readings.
 
 It exits with 0 for a plan, even one that leaves the trays alone, with 2 for a bad command line and
 with 1 for any other failure.
+
+## Doubtful input
+These checks can't catch everything, so each is given with its limit.
+
+**Wrong units are refused.** Give both options, since they never change an accepted job's report.
+- Every reading has to be within 10% of `--nominal-field`. Without it, a reading over 12 T is
+  refused. The range of 0.001 to 50 T always applies.
+- Twice the distance from the center to the furthest reading has to be within 10% of
+  `--sphere-diameter`.
+
+Without the options, positions in centimeters still pass, and so does a weak magnet's field in MHz,
+up to 0.28 T. A plate's volume in cubic centimeters passes even with them.
 
 ## How it works
 Each plate is a saturated point dipole along z. The command minimizes the peak-to-peak spread plus
@@ -62,8 +76,6 @@ The prediction is only for the points that were measured. With far fewer reading
 can look excellent while the field between those points gets worse. On a simulated magnet with 576
 pockets, 144 readings were too few, and 576 were enough.
 
-Not every wrong unit can be caught, so check that the report's mean is your magnet's field in tesla.
-
 The pull is along the bore, on a seated tray. A tray on its way in or out passes through other
 gradients, and can be pulled much harder.
 
@@ -73,7 +85,8 @@ Nothing has been tried on a real magnet.
 | Proved, for any plan | Where the proof stops, and only tests go on |
 |-|-|
 | Each decoded row becomes one reading or pocket, with that row's values. No two trays, or pockets in a tray, have names that look the same. All pockets have a gradient or none does. | Splitting the CSV into rows, decoding the cells, working out how a name looks, and that good files are accepted |
-| The plan that's reported is for the two files, the plate and the prices on the command line. Its magnet has every reading and pocket, in order. A refused file gives no plan, and the exit code is 0 only if the report was written. | Refusing mistakes of units, other than a pocket inside the sphere |
+| The plan that's reported is for the two files, the plate and the prices on the command line. Its magnet has every reading and pocket, in order. A refused file gives no plan, and the exit code is 0 only if the report was written. | Refusing mistakes of units, other than those below and a pocket inside the sphere |
+| There's no plan unless every reading is near the stated field, or at most 12 T if none is stated, and the furthest is near the stated sphere. That check refuses nothing else. | That "near" is within 10%, and the words of the refusals |
 | Every pocket ends up with a whole number of plates within its capacity, whatever the solver answers. | That the solver finishes with an answer |
 | No instruction removes a plate that isn't there or adds one that won't fit, and the instructions lead to exactly the plan's counts. | |
 | The plan is sorted into trays with each tray once, and each changed pocket once, in its own tray. The cells of a pocket's line give its name and its instruction. | Putting those lines and headings together as text, and the summary line |

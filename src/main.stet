@@ -114,6 +114,8 @@ fn read_magnet(options: Options) -> Magnet {
 
   readings = read_readings(options.readings)
   pockets = read_pockets(options.pockets)
+  options.stated().check(readings) catch e { fail Refusal { message: "{options.readings}: {e}" } }
+
   plate = Plate { volume: options.plate_volume, saturation: options.saturation }
   Magnet(readings, pockets, plate) catch e { fail Refusal { message: "{e}" } }
 }

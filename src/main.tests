@@ -90,7 +90,7 @@ test "readings whose positions are in meters give no plan" with scenarios {
 }
 
 // Each factor turns a figure into another common unit: meters, cubic meters, mT, gauss or MHz. A
-// much weaker magnet's field in MHz would pass for tesla, which is an open question in NOTES.md.
+// much weaker magnet's field in MHz would pass for tesla, unless its field is stated.
 test "there's a plan only if no figure is in one of these wrong units" with scenarios {
   (sphere, bore, volume) = (each(1.0, 1e-3), each(1.0, 1e-3), each(1.0, 1e-9))
   (field, saturation) = (each(1.0, 1e3, 1e4, 42.58), each(1.0, 1e3, 1e4))
@@ -231,5 +231,30 @@ test "there's a plan just when the readings agree with the stated field and sphe
       expect outcome.exit_code == 1 and outcome.stdout == ""
       expect outcome.stderr.contains(if is_in_range { "check the units" } else { "to 50 tesla" })
     }
+  })
+}
+
+test "with no field stated, a reading may be 12 T and no more" with scenarios {
+  with_files(() => {
+    expect shim("200,0,0,12\n-200,0,0,12\n", one_pocket).exit_code == 0
+    expect shim("200,0,0,12\n\n-200,0,0,12.000000001\n", one_pocket) == refusal(
+      "r.csv: line 4: 12.000000001 T is over 12 T: check the units, or give --nominal-field"
+    )
+  })
+}
+
+test "a stated field doesn't widen the range of a reading" with scenarios {
+  (nominal, field) = each(("50", "50.1"), ("0.001", "0.00099"))
+  with_files(() => {
+    expect shim("200,0,0,{nominal}\n-200,0,0,{field}\n", one_pocket, "--nominal-field {nominal}")
+      == refusal("r.csv: line 3: field_t: must be from 0.001 to 50 tesla")
+  })
+}
+
+test "a stated sphere's refusal gives its figures, though the pockets show the mistake too"
+    with scenarios {
+  with_files(() => {
+    expect shim("2000,0,0,1.5\n-1000,0,0,1.5\n", one_pocket, "--sphere-diameter 400")
+      == refusal("r.csv: found a sphere 4000 mm across, but expected 400 mm: check the units")
   })
 }
