@@ -258,3 +258,11 @@ test "a stated sphere's refusal gives its figures, though the pockets show the m
       == refusal("r.csv: found a sphere 4000 mm across, but expected 400 mm: check the units")
   })
 }
+
+test "a pocket that's left at another's position gives no plan" with scenarios {
+  pockets = "1,1,360,0,0,6,1\n1,2,360,0,100,6,0\n2,1,360.0,-0.0,0.0,6,0\n"
+  with_files(() => {
+    expect shim("200,0,0,1.500025\n-200,0,0,1.5\n", pockets)
+      == refusal("p.csv: line 4: this pocket has the same position as the one on line 2")
+  })
+}
