@@ -148,6 +148,12 @@ spec fn has_distinct_trays(pockets: [Pocket]) -> Bool {
   }
 }
 
+spec fn has_distinct_positions(pockets: [Pocket]) -> Bool {
+  every i, one in pockets {
+    every j, other in pockets { i == j or one.position != other.position }
+  }
+}
+
 spec fn has_even_gradients(pockets: [Pocket]) -> Bool {
   every pocket in pockets { (pocket.gradient is none) == (pockets[0].gradient is none) }
 }
@@ -157,7 +163,9 @@ pub fn parse_pockets(text: Str) -> List<Pocket> {
     result.size >= 1 and has_no_repeats(result) and has_even_gradients(result)
   }
 
-  claim if succeeds { has_distinct_trays(result) }
+  claim if succeeds {
+    has_distinct_trays(result) and has_distinct_positions(result)
+  }
 
   // Each decoded row gives one pocket, in the file's order.
   claim if succeeds {

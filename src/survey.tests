@@ -163,3 +163,32 @@ test "a name that can't be seen is blank" (seed: Int) {
   names = each("{blank},1", "A,{blank}")
   expect pockets_refusal("{pocket_columns}{names},350,0,0,9,0").contains("can't be blank")
 }
+
+// The ways of writing each coordinate are all equal as numbers.
+table Coordinate | spellings: List<Text> {
+  zero           | ["0", "-0", "0.0", "-0.0", "0e5"]
+  right          | ["360", "360.00", "+360", "3.6e2"]
+  beside         | ["360.000000001"]
+  left           | ["-360", "-360.0"]
+}
+
+data Place { at: [Coordinate; 3], tray: Bool, capacity: u8, seed: Int }
+
+test "pockets are accepted just when no two have the same position" (places: List<Place>) {
+  var text: Text = pocket_columns, expected: Text? = none
+  for row, place in places {
+    var rng = random.new(place.seed)
+    cells = place.at.map(one => one.spellings[rng.below(one.spellings.size)])
+    text.add("{place.tray},{row},{cells.join(",")},{place.capacity},0\n")
+    if expected is none and places[..row].find_where(other => other.at == place.at) is some(first) {
+      expected = "line {row + 2}: this pocket has the same position as the one on line {first + 2}"
+    }
+  }
+
+  if not places.is_empty() { expect pockets_refusal(text) == (expected else "accepted") }
+}
+
+test "a row that's copied whole is refused as a pocket that's listed twice" {
+  expect pockets_refusal("{pocket_columns}A,1,350,0,0,9,0\nA,1,350,0,0,9,0")
+    == "line 3: this pocket is already on line 2"
+}
