@@ -7,8 +7,6 @@
   was 1.8 and 2.2. A minimum would need the owner's figure.
 - **Should a wild reading be refused?** Every reading is believed. A file whose last figure was cut
   to 1.4 gave a plan that moves 299 plates, and only its spread of 66,682 ppm gave it away.
-- **May two pockets have the same position?** They may now, in case they're layers of one slot. So a
-  copied row whose position wasn't changed goes unnoticed.
 - **Where does the pull on a tray come from?** It depends on the field's gradient at the pockets,
   and readings on a sphere can't give that: the field there is even by design, and says little
   about the field out by the coils. So the pockets file may give each pocket's gradient, from the

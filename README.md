@@ -65,6 +65,9 @@ These checks can't catch everything, so each is given with its limit.
 Without the options, positions in centimeters still pass, and so does a weak magnet's field in MHz,
 up to 0.28 T. A plate's volume in cubic centimeters passes even with them.
 
+**Two pockets at one position are refused,** whatever their trays and capacities. Their coordinates
+have to be equal as numbers, so a position that's wrong in any other way passes.
+
 ## How it works
 Each plate is a saturated point dipole along z. The command minimizes the peak-to-peak spread plus
 the two prices by linear programming. It rounds one pocket at a time, solving again so that the
@@ -84,7 +87,7 @@ Nothing has been tried on a real magnet.
 
 | Proved, for any plan | Where the proof stops, and only tests go on |
 |-|-|
-| Each decoded row becomes one reading or pocket, with that row's values. No two trays, or pockets in a tray, have names that look the same. All pockets have a gradient or none does. | Splitting the CSV into rows, decoding the cells, working out how a name looks, and that good files are accepted |
+| Each decoded row becomes one reading or pocket, with that row's values. No two trays, or pockets in a tray, have names that look the same. No two pockets have the same position. All pockets have a gradient or none does. | Splitting the CSV into rows, decoding the cells, working out how a name looks, and that good files are accepted |
 | The plan that's reported is for the two files, the plate and the prices on the command line. Its magnet has every reading and pocket, in order. A refused file gives no plan, and the exit code is 0 only if the report was written. | Refusing mistakes of units, other than those below and a pocket inside the sphere |
 | There's no plan unless every reading is near the stated field, or at most 12 T if none is stated, and the furthest is near the stated sphere. That check refuses nothing else. | That "near" is within 10%, and the words of the refusals |
 | Every pocket ends up with a whole number of plates within its capacity, whatever the solver answers. | That the solver finishes with an answer |

@@ -24,6 +24,16 @@ fn appearance(name: Str) -> Text {
   unicode.nfc(unicode.words(visible).join(" "))
 }
 
+// Two positions have the same key just when their coordinates are equal as numbers, as 0 and -0
+// are.
+fn position_key(position: Vec3<F64>) -> (u64, u64, u64) {
+  (coordinate_key(position.x), coordinate_key(position.y), coordinate_key(position.z))
+}
+
+fn coordinate_key(mm: F64) -> u64 {
+  if mm == 0.0 { 0 } else { mm.bits() }
+}
+
 pub data Reading {
   position: Vec3<F64>,
   field: Tesla,
@@ -46,6 +56,7 @@ pub type Error =
   | bad_cell(csv.RecordError)
   | overfull(line: Int)
   | repeated_pocket(line: Int, first_line: Int)
+  | shared_position(line: Int, first_line: Int)
   | lookalike_tray(line: Int, first_line: Int)
   | uneven_gradients(line: Int)
 
@@ -58,6 +69,8 @@ Error is Shown {
       :bad_cell(e) => "line {e.line}: {e.column}: {system.unquoted_line("{e.message}")}"
       :overfull(line) => "line {line}: the pocket has more plates than its capacity"
       :repeated_pocket(line, first) => "line {line}: this pocket is already on line {first}"
+      :shared_position(line, first) =>
+        "line {line}: this pocket has the same position as the one on line {first}"
       :lookalike_tray(line, first) =>
         "line {line}: this tray's name looks like the one on line {first}, but has other characters"
       :uneven_gradients(line) => "line {line}: give a gradient for every pocket or for none"
@@ -177,8 +190,10 @@ pub fn parse_pockets(text: Str) -> List<Pocket> {
 
   var pockets = List<Pocket>(), first_lines = Map<(Text, Text), Int>()
   var trays = Map<Text, (Text, Int)>()  // Each tray's name and first line, by its appearance.
+  var position_lines = Map<(u64, u64, u64), Int>()
   each_row(text, (row: PocketRow, line: Int) => {
     invariant every pocket in pockets { first_lines.has((pocket.tray, appearance(pocket.name))) }
+    invariant every pocket in pockets { position_lines.has(position_key(pocket.position)) }
     invariant every pocket in pockets {
       trays.get(appearance(pocket.tray)) is some((name, _)) and name == pocket.tray
     }
@@ -198,10 +213,15 @@ pub fn parse_pockets(text: Str) -> List<Pocket> {
       fail Error.uneven_gradients(line)
     }
 
+    position = vectors.vec3(row.x_mm, row.y_mm, row.z_mm)
+    spot = position_key(position)
+    if position_lines.get(spot) is some(first_line) { fail Error.shared_position(line, first_line) }
+    position_lines[spot] = line
+
     pockets.push(Pocket {
       tray: row.tray,
       name: row.pocket,
-      position: vectors.vec3(row.x_mm, row.y_mm, row.z_mm),
+      position,
       capacity: row.capacity,
       plates: row.plates,
       gradient,

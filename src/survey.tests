@@ -88,6 +88,9 @@ test "every row of both files is read, in order" (rows: List<Row>, ends_with_new
     readings_text.add("{gap}{row.z},{field},{row.x},{row.y}")
     readings.push(Reading { position, field, line })
 
+    // Readings may share a position, but pockets may not.
+    if pockets.any(pocket => pocket.position == position) { continue }
+
     capacity = Int(row.plates) + row.room
     pockets_text.add("{gap}{row.plates},{row.z},{at},{row.y},{capacity},{row.x},{row.tray}")
     pockets.push(Pocket {
