@@ -266,3 +266,53 @@ test "a pocket that's left at another's position gives no plan" with scenarios {
       == refusal("p.csv: line 4: this pocket has the same position as the one on line 2")
   })
 }
+
+test "each stray reading is warned of, and is still used in the plan" with scenarios {
+  readings = """
+    200.0,0.0,0,1.50004
+    190.21,61.8,0,1.50001463
+    161.8,117.56,0,1.50001357
+    117.56,161.8,0,1.499
+    61.8,190.21,0,1.50000982
+    0.0,200.0,0,1.5000075
+    -61.8,190.21,0,1.50000518
+    -117.56,161.8,0,1.50000309
+    -161.8,117.56,0,1.50000143
+    -190.21,61.8,0,1.50000037
+    -200.0,0.0,0,1.5
+    -190.21,-61.8,0,1.50000037
+    -161.8,-117.56,0,1.50000143
+    -117.56,-161.8,0,1.50000309
+    -61.8,-190.21,0,1.50000518
+    0.0,-200.0,0,1.5000075
+    61.8,-190.21,0,1.50000982
+    117.56,-161.8,0,1.50001191
+    161.8,-117.56,0,1.50001357
+    190.21,-61.8,0,1.4
+
+    """
+
+  expected = """
+    Warning: the reading on line 5 is far from the rest. Check it first.
+    Warning: the reading on line 21 is far from the rest. Check it first.
+
+    Change 1 pocket in 1 tray. Plates to add: 2, to remove: 0.
+
+    Tray 1
+      pocket 1  add  2  (2 -> 4)
+
+    Field at 20 readings        now  predicted
+      peak to peak (ppm)   66918.29   66914.88
+      rms (ppm)            14572.88   14574.15
+      mean (T)            1.4949574  1.4949541
+
+    Most pull on each tray, in newtons for each T/m of gradient (no gradients were given)
+      tray  plates  iron (kg)  pull now  pull after
+      1          4      0.006       0.7         1.4
+
+    """
+
+  with_files(() => {
+    expect shim(readings, "1,1,360,0,0,4,2\n") == CommandResult { stdout: expected }
+  })
+}
