@@ -1,4 +1,5 @@
 // These tests run the real main on a simulated machine.
+import random
 import server/scenarios { CommandResult, run_command }
 
 // With these plates, each one in a pocket takes 1 ppm from the reading beside it.
@@ -314,5 +315,77 @@ test "each stray reading is warned of, and is still used in the plan" with scena
 
   with_files(() => {
     expect shim(readings, "1,1,360,0,0,4,2\n") == CommandResult { stdout: expected }
+  })
+}
+
+// The lines before the plan. They have to end with one blank line.
+fn warnings_in(outcome: CommandResult) -> List<Text> {
+  expect outcome.exit_code == 0 and outcome.stderr == ""
+  lines = outcome.stdout.lines()
+  count = lines.count(line => line.starts_with("Warning"))
+  start = if count == 0 { 0 } else { count + 1 }
+  expect count == 0 or lines[count] == ""
+  expect lines[start].starts_with("Change") or lines[start].starts_with("Leave the trays alone")
+  lines[..count].map(line => "{line}")
+}
+
+fn stray_warning(line: Int) -> Text {
+  "Warning: the reading on line {line} is far from the rest. Check it first."
+}
+
+// A plain model, on whole numbers. A reading is set aside if all that are as high, or as low, fit
+// in a tenth.
+fn is_stray(field: Int, fields: [Int]) -> Bool {
+  tenth = fields.size / 10
+  high = fields.filter(one => fields.count(other => other >= one) > tenth).max() else panic("empty")
+  low = fields.filter(one => fields.count(other => other <= one) > tenth).min() else panic("empty")
+  outside = max(field - high, low - field)
+  fields.size >= 20
+    and outside > 3 * (high - low)
+    and 1_000_000 * outside * fields.size > 10 * fields.sum()
+}
+
+type Tenths = Int where 1 <= it <= 110
+type Several = Int where 15 <= it <= 45
+
+// Most readings are in a band, and the others are whole numbers of its widths away, give or take a
+// nanotesla. So they're often just on a limit, or just past it.
+test "every stray reading is warned of by its line, and no other is" (
+  seed: Int,
+  count: Several,
+  strength: Tenths,
+) with scenarios {
+  var rng = random.new(seed), readings = "", fields = List<Int>(), lines = List<Int>()
+  width = strength * [0, 100, 300, 1000, 20_000][rng.below(5)]
+  for at in 0..count {
+    offset = if rng.below(10) > 0 {
+      width * rng.below(2)
+    } else {
+      max(width, strength * 250) * (rng.below(12) - 5) + rng.below(3) - 1
+    }
+
+    fields.push(strength * 100_000_000 + offset)
+    readings.add("\n".repeat(rng.below(2)))
+    lines.push(readings.count("\n") + 2)
+    readings.add("200,{at},0,{fields[at]}e-9\n")
+  }
+
+  var expected = List<Text>()
+  for at, field in fields {
+    if is_stray(field, fields) { expected.push(stray_warning(lines[at])) }
+  }
+
+  with_files(() => {
+    outcome = shim(readings, one_pocket, "--rework-price {each(0, 1000)}")
+    expect warnings_in(outcome) == expected
+  })
+}
+
+test "a reading is stray only if it's more than 10 ppm outside the band" with scenarios {
+  band = "200,0,0,9.4\n".repeat(18)
+  with_files(() => {
+    expect warnings_in(shim("{band}0,200,0,9.400094\n0,0,200,9.399906\n", one_pocket)) == []
+    expect warnings_in(shim("{band}0,200,0,9.400094001\n0,0,200,9.399905999\n", one_pocket))
+      == [stray_warning(20), stray_warning(21)]
   })
 }
