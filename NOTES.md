@@ -5,8 +5,6 @@
   only the points that were read. On a simulated magnet with 576 pockets and a true spread of
   157 ppm, 64 readings predicted 0.6 ppm and gave 178. With 144 it was 1.2 and 37, and with 576 it
   was 1.8 and 2.2. A minimum would need the owner's figure.
-- **Should a wild reading be refused?** Every reading is believed. A file whose last figure was cut
-  to 1.4 gave a plan that moves 299 plates, and only its spread of 66,682 ppm gave it away.
 - **Where does the pull on a tray come from?** It depends on the field's gradient at the pockets,
   and readings on a sphere can't give that: the field there is even by design, and says little
   about the field out by the coils. So the pockets file may give each pocket's gradient, from the
@@ -24,6 +22,8 @@
 4. I'm only told to touch the trays if the predicted spread is less than the present one.
 5. A file that can't describe a magnet is refused with the reason, and gives no plan.
 6. I never get a plan for readings that contradict the field or the sphere that I stated.
+7. A warning never changes the plan, its figures or the exit code.
+8. I never get a plan without every warning that applies to it.
 
 ## Other rules
 - A change isn't made unless it evens the field by more than its price. That holds for the plan as
@@ -48,3 +48,5 @@
   more part in 10¹⁵, for the rounding of decimals to floats.
 - A reading over 50 T is refused as out of range. That message doesn't name `--nominal-field`, which
   couldn't help.
+- A stray reading's 10 ppm is of the mean of all the readings, strays included, like the report's
+  other ppm. Readings are compared by their digits, to 15 decimal places.

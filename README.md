@@ -68,6 +68,18 @@ up to 0.28 T. A plate's volume in cubic centimeters passes even with them.
 **Two pockets at one position are refused,** whatever their trays and capacities. Their coordinates
 have to be equal as numbers, so a position that's wrong in any other way passes.
 
+**A stray reading gets a warning,** and is still used in the plan, since a real field can have sharp
+peaks. With 20 readings or more, the highest tenth and the lowest tenth are set aside, each rounded
+down, and the rest span a band. A reading is stray if it's outside the band by more than three times
+the band's width, and by more than 10 ppm.
+
+    Warning: the reading on line 21 is far from the rest. Check it first.
+
+A small slip in a reading isn't noticed. Nor is any slip among fewer than 20 readings, or one that's
+shared by more than a tenth of them.
+
+Warnings come first in the report, and never change the plan or the exit code.
+
 ## How it works
 Each plate is a saturated point dipole along z. The command minimizes the peak-to-peak spread plus
 the two prices by linear programming. It rounds one pocket at a time, solving again so that the

@@ -16,6 +16,7 @@ const least_radius = 1.0
 
 pub type Magnet {
   pub readonly plate: Plate,
+  pub readonly readings: List<Reading>,
   pub readonly pockets: List<Pocket>,
   pub readonly measured: List<Int>,       // The field at each reading.
   pub readonly effects: List<List<Int>>,  // What one plate adds, by pocket and then by reading.
@@ -27,7 +28,8 @@ pub type Magnet {
 // No pocket or reading is lost, changed or moved, and each effect is that of its own pocket on its
 // own reading.
 pub spec fn Magnet.is_made_from(self, readings: [Reading], pockets: [Pocket]) -> Bool {
-  identical(@pockets, pockets)
+  identical(@readings, readings)
+    and identical(@pockets, pockets)
     and @measured.size == readings.size
     and (every at, reading in readings { is_rounded(@measured[at], reading.field) })
     and every at, pocket in pockets {
@@ -86,7 +88,7 @@ pub fn Magnet.new(readings: [Reading], take pockets: List<Pocket>, plate: Plate)
 
   measured = readings.map(reading => whole(reading.field * femtoteslas_per_tesla))
   effects = pockets.map(pocket => readings.map(reading => whole(effect_of(plate, pocket, reading))))
-  Magnet { plate, pockets, measured, effects, one_ppm: mean(measured) / 1e6 }
+  Magnet { plate, readings, pockets, measured, effects, one_ppm: mean(measured) / 1e6 }
 }
 
 // An infinite weight or pull would turn into NaN in a price or in the report. Doubling them leaves

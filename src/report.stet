@@ -6,10 +6,29 @@ import ./magnet { Magnet, mean_tesla }
 import ./plan { Plan, spread }
 import ./survey { Pocket }
 import ./trays { Tray, lists_its_changes, trays_of }
+import ./warnings { Warning, warnings_for }
 
 pub fn report(plan: Plan) -> Text {
+  claim result.starts_with(warning_lines(warnings_for(plan)))
+
+  warnings = warning_lines(warnings_for(plan))
   trays = trays_of(plan)
-  [changes(plan, trays), evenness(plan), pulls(plan.magnet, trays)].join("\n")
+  sections = [changes(plan, trays), evenness(plan), pulls(plan.magnet, trays)].join("\n")
+  if warnings.is_empty() { sections } else { "{warnings}\n{sections}" }
+}
+
+fn warning_lines(warnings: [Warning]) -> Text {
+  claim result.bytes == warnings.flat_map(warning => warning_line(warning).bytes)
+
+  var lines = ""
+  for warning in warnings { lines.add(warning_line(warning)) }
+  lines
+}
+
+fn warning_line(warning: Warning) -> Text {
+  match warning {
+    :stray(line) => "Warning: the reading on line {line} is far from the rest. Check it first.\n"
+  }
 }
 
 fn changes(plan: Plan, trays: [Tray]) -> Text {

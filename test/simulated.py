@@ -8,6 +8,7 @@ import random
 import re
 import statistics
 import subprocess
+from fractions import Fraction
 
 MU0 = 4e-7 * math.pi
 IRON_KG_PER_M3 = 7870
@@ -140,6 +141,17 @@ class Magnet:
         assert list(changes) == [key for keys in self.trays().values() for key in keys if key in changes]
         return changes
 
+    def expected_warnings(self, field_before):
+        fields = [Fraction(str(value)) for value in field_before]
+        tenth, ten_ppm = len(fields) // 10, statistics.mean(fields) / 100_000
+        low, *_, high = sorted(fields)[tenth : len(fields) - tenth]
+        margin = max(3 * (high - low), ten_ppm)
+        return [
+            f"Warning: the reading on line {line} is far from the rest. Check it first."
+            for line, value in enumerate(fields, 2)
+            if len(fields) >= 20 and not low - margin <= value <= high + margin
+        ]
+
     def check_summary(self, summary, changes):
         if not changes:
             assert summary.startswith("Leave the trays alone"), summary
@@ -193,11 +205,14 @@ class Magnet:
         options = {"saturation": self.saturation, "iron-price": iron, "rework-price": rework}
         command += [f"--{name}={value}" for name, value in options.items() if value is not None]
         plan = subprocess.check_output(command, text=True)
-        summary, *sections, evenness, pulls = plan.split("\n\n")
+        parts = plan.split("\n\n")
+        warnings = parts.pop(0).splitlines() if plan.startswith("Warning") else []
+        summary, *sections, evenness, pulls = parts
 
         field_before, plates_before = self.field, dict(self.plates)
         changes = self.follow(sections)
         assert not changes or spread(self.field) < spread(field_before)
+        assert warnings == self.expected_warnings(field_before), warnings
         self.check_summary(summary, changes)
         self.check_evenness(evenness, field_before)
         self.check_pulls(pulls, plates_before)

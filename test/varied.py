@@ -13,3 +13,7 @@ for seed in range(100):
     magnet.saturation = rng.choice([None, 1.6])
     magnet.has_gradients = rng.choice([True, False])
     magnet.shim(iron=rng.choice([0, 1, 100]), rework=rng.choice([0, 0.01, 1]))
+
+    # On a second pass, one reading slips. It's still planned for, with a warning if it's stray.
+    magnet.field[rng.randrange(len(magnet.field))] += rng.choice([-0.1, -1e-3, 1e-4, 1e-3])
+    magnet.shim()

@@ -1,0 +1,70 @@
+// Reasons to doubt a plan. They're found from the finished plan, so they can't change it.
+
+import ./plan { Plan }
+import ./survey { Reading, Tesla }
+
+// Fewer readings say too little of what's usual.
+const min_readings = 20
+
+type ExactTesla = Decimal(15)
+
+pub type Warning = stray(line: Int)
+
+pub fn warnings_for(plan: Plan) -> List<Warning> {
+  spec readings = plan.magnet.readings
+  claim every reading in readings {
+    if is_stray(reading, readings) { result.has(:stray(reading.line)) }
+  }
+
+  stray_lines(plan.magnet.readings).map(line => Warning.stray(line))
+}
+
+// The lines of the readings that are far from the rest, in the file's order.
+fn stray_lines(readings: [Reading]) -> List<Int> {
+  claim result == readings.filter(one => is_stray(one, readings)).map(one => one.line)
+
+  if readings.size < min_readings { return [] }
+
+  fields = readings.map(reading => as_written(reading.field))
+  (low, high) = band(fields)
+  total = fields.sum(field => i128(field))
+  prove total == fields.sum()
+  strays = readings.filter(reading => {
+    field = as_written(reading.field)
+    outside = max(field - high, low - field)
+    outside > 3 * (high - low) and i128(outside) * 100_000 * fields.size > total
+  })
+
+  strays.map(reading => reading.line)
+}
+
+// It's outside the band by more than three times the band's width, and by more than 10 ppm of the
+// mean reading.
+spec fn is_stray(reading: Reading, readings: [Reading]) -> Bool {
+  if readings.size < 20 { return false }
+
+  fields = readings.map(one => as_written(one.field))
+  (low, high) = band(fields)
+  field = as_written(reading.field)
+  outside = max(field - high, low - field)
+  outside > 3 * (high - low) and 1_000_000 * outside * fields.size > 10 * fields.sum()
+}
+
+// The lowest and highest of the fields, once a tenth are set aside at each end.
+fn band(fields: [Int]) -> (Int, Int) {
+  require fields.size > 0
+  claim fields.count(field => field < result.0) <= fields.size / 10
+  claim fields.count(field => field <= result.0) > fields.size / 10
+  claim fields.count(field => field > result.1) <= fields.size / 10
+  claim fields.count(field => field >= result.1) > fields.size / 10
+
+  sorted = fields.sorted()
+  tenth = fields.size / 10
+  (sorted[tenth], sorted[fields.size - 1 - tenth])
+}
+
+// The field in femtoteslas, from its decimal digits. Above 4 T the magnet's own figure can be a
+// few out, which would tip a reading that's just on a limit.
+fn as_written(field: Tesla) -> Int {
+  (ExactTesla.from_float(field, :half_even) else panic("50 tesla fits")).units
+}
