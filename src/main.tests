@@ -389,3 +389,59 @@ test "a reading is stray only if it's more than 10 ppm outside the band" with sc
       == [stray_warning(20), stray_warning(21)]
   })
 }
+
+const three_pockets = "1,1,360,0,0,3,1\n2,1,-360,0,0,3,2\n3,1,0,360,0,3,0\n"
+
+test "too few points are warned of last, however often they were read" with scenarios {
+  readings = "200,0,0,1.500025\n-200,0,0,1.5\n".repeat(9) + "200,0,0,1.501025\n-200,0,0,1.5\n"
+  expected = """
+    Warning: the reading on line 20 is far from the rest. Check it first.
+    Warning: fewer points (2) than pockets (3). The field between the points may get worse.
+
+    Change 2 pockets in 2 trays. Plates to add: 2, to remove: 2.
+
+    Tray 1
+      pocket 1  add  2  (1 -> 3)
+
+    Tray 2
+      pocket 1  remove  2  (2 -> 0)
+
+    Field at 20 readings        now  predicted
+      peak to peak (ppm)     683.30     666.64
+      rms (ppm)              147.43     144.73
+      mean (T)            1.5000625  1.5000625
+
+    Most pull on each tray, in newtons for each T/m of gradient (no gradients were given)
+      tray  plates  iron (kg)  pull now  pull after
+      1          3      0.005       0.3         1.0
+      2          0      0.000       0.7         0.0
+      3          0      0.000       0.0         0.0
+
+    """
+
+  with_files(() => {
+    expect shim(readings, three_pockets) == CommandResult { stdout: expected }
+  })
+}
+
+test "too few points aren't warned of when the trays are left alone" with scenarios {
+  expected = """
+    Leave the trays alone: no change found beats the present field by enough to be worth its iron and rework.
+
+    Field at 2 readings         now  predicted
+      peak to peak (ppm)       0.00       0.00
+      rms (ppm)                0.00       0.00
+      mean (T)            1.5000000  1.5000000
+
+    Most pull on each tray, in newtons for each T/m of gradient (no gradients were given)
+      tray  plates  iron (kg)  pull now  pull after
+      1          1      0.002       0.3         0.3
+      2          2      0.003       0.7         0.7
+      3          0      0.000       0.0         0.0
+
+    """
+
+  with_files(() => {
+    expect shim("200,0,0,1.5\n-200,0,0,1.5\n", three_pockets) == CommandResult { stdout: expected }
+  })
+}
