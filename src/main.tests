@@ -445,3 +445,39 @@ test "too few points aren't warned of when the trays are left alone" with scenar
     expect shim("200,0,0,1.5\n-200,0,0,1.5\n", three_pockets) == CommandResult { stdout: expected }
   })
 }
+
+// Each point has two spellings.
+table Point | spellings: List<Text>       | field: Str {
+  right     | ["200,0,0", "2e2,-0,0.0"]   | "1.500025"
+  left      | ["-200,0,0", "-200.0,0,-0"] | "1.5"
+  top       | ["0,200,0", "-0.0,200,0"]   | "1.50001"
+  front     | ["0,0,200", "0,-0,+200"]    | "1.50001"
+  back      | ["0,0,-200", "0.0,0,-2e2"]  | "1.50001"
+}
+
+type Points = List<(Point, Bool)> where 2 <= it.size <= 8
+type Capacity = Int where 0 <= it <= 3
+type Capacities = List<Capacity> where 1 <= it.size <= 7
+
+test "a change is warned of just when there are fewer points than pockets that can hold a plate" (
+  points: Points,
+  capacities: Capacities,
+) with scenarios {
+  var readings = "", pockets = "", different = List<Point>()
+  for (point, is_respelled) in points {
+    readings.add("{point.spellings[if is_respelled { 1 } else { 0 }]},{point.field}\n")
+    different.push_unique(point)
+  }
+
+  for at, capacity in capacities { pockets.add("1,{at},360,0,{10 * at},{capacity},0\n") }
+
+  usable = capacities.count(capacity => capacity != 0)
+  warning = "Warning: fewer points ({different.size}) than pockets ({usable})."
+    + " The field between the points may get worse."
+
+  with_files(() => {
+    outcome = shim(readings, pockets, "--rework-price {each(0, 1000)}")
+    applies = different.size < usable and not outcome.stdout.contains("Leave the trays alone")
+    expect warnings_in(outcome).join("\n") == if applies { warning } else { "" }
+  })
+}

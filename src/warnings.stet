@@ -1,6 +1,6 @@
 // Reasons to doubt a plan. They're found from the finished plan, so they can't change it.
 
-import ./plan { Plan }
+import ./plan { Plan, changes_nothing }
 import ./survey { Reading, Tesla }
 
 // Fewer readings say too little of what's usual.
@@ -8,7 +8,7 @@ const min_readings = 20
 
 type ExactTesla = Decimal(15)
 
-pub type Warning = stray(line: Int)
+pub type Warning = stray(line: Int) | few_points(points: Int, pockets: Int)
 
 pub fn warnings_for(plan: Plan) -> List<Warning> {
   spec readings = plan.magnet.readings
@@ -16,8 +16,27 @@ pub fn warnings_for(plan: Plan) -> List<Warning> {
     if is_stray(reading, readings) { result.has(:stray(reading.line)) }
   }
 
+  claim (result.last() is some(:few_points(_, _))) == has_too_few_points(plan)
+  claim if result.last() is some(:few_points(points, pockets)) {
+    points == different_positions(readings) and pockets == usable_pockets(plan)
+  }
+
   stray_lines(plan.magnet.readings).map(line => Warning.stray(line))
 }
+
+spec fn has_too_few_points(plan: Plan) -> Bool {
+  different_positions(plan.magnet.readings) < usable_pockets(plan)
+    and not changes_nothing(plan.magnet, plan.counts)
+}
+
+// A position counts the first time that it's read.
+spec fn different_positions(readings: [Reading]) -> Int {
+  last = readings.last() else return 0
+  earlier = readings[..readings.size - 1]
+  different_positions(earlier) + if earlier.any(one => one.position == last.position) { 0 } else { 1 }
+}
+
+fn usable_pockets(plan: Plan) -> Int { plan.magnet.pockets.count(pocket => pocket.capacity > 0) }
 
 // The lines of the readings that are far from the rest, in the file's order.
 fn stray_lines(readings: [Reading]) -> List<Int> {
