@@ -1,17 +1,7 @@
 # Notes
 
 ## Open questions
-- **Should too few readings be refused, or warned of?** Any two are accepted, and the plan evens
-  only the points that were read. On a simulated magnet with 576 pockets and a true spread of
-  157 ppm, 64 readings predicted 0.6 ppm and gave 178. With 144 it was 1.2 and 37, and with 576 it
-  was 1.8 and 2.2. A minimum would need the owner's figure.
-- **Where does the pull on a tray come from?** It depends on the field's gradient at the pockets,
-  and readings on a sphere can't give that: the field there is even by design, and says little
-  about the field out by the coils. So the pockets file may give each pocket's gradient, from the
-  magnet's maker. Without it, the pull is given as an upper bound for each T/m of gradient.
-- **How much evenness are iron and rework worth?** The spec says only "little". Each has a price
-  in ppm that the physicist can set, and the default prices are a guess. Rework is counted in
-  pockets opened, and not in trays drawn out.
+None.
 
 ## Rules that must always hold
 1. Every pocket ends up with a whole number of plates, from none up to its capacity.
@@ -26,6 +16,7 @@
 8. I never get a plan without every warning that applies to it.
 
 ## Other rules
+- Rework is counted in pockets opened, and not in trays drawn out.
 - A change isn't made unless it evens the field by more than its price. That holds for the plan as
   a whole, and for each pocket, given the plan's other changes.
 - Only added iron has a price. Taking iron out earns nothing by itself.
@@ -50,3 +41,4 @@
   couldn't help.
 - A stray reading's 10 ppm is of the mean of all the readings, strays included, like the report's
   other ppm. Readings are compared by their digits, to 15 decimal places.
+- Two readings are of the same point only if their coordinates are equal as numbers.

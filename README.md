@@ -78,7 +78,15 @@ the band's width, and by more than 10 ppm.
 A small slip in a reading isn't noticed. Nor is any slip among fewer than 20 readings, or one that's
 shared by more than a tenth of them.
 
-Warnings come first in the report, and never change the plan or the exit code.
+**Too few points get a warning,** if the plan changes something. The prediction is only for the
+points that were read, and it can look excellent while the field between them gets worse. So the
+different positions that were read are counted against the pockets whose capacity is above 0.
+
+    Warning: fewer points (64) than pockets (576). The field between the points may get worse.
+
+Enough points, badly placed, can still hide a poor field.
+
+Warnings come first in the report, on standard output, and never change the plan or the exit code.
 
 ## How it works
 Each plate is a saturated point dipole along z. The command minimizes the peak-to-peak spread plus
@@ -87,12 +95,9 @@ others make up for it. Then it gives each pocket its best count in turn, and tri
 pairs. The plan is the best that it found, which may not be the best there is. 576 readings and 576
 pockets take about 2 seconds, and 2,304 readings and 1,440 pockets about half a minute.
 
-The prediction is only for the points that were measured. With far fewer readings than pockets, it
-can look excellent while the field between those points gets worse. On a simulated magnet with 576
-pockets, 144 readings were too few, and 576 were enough.
-
-The pull is along the bore, on a seated tray. A tray on its way in or out passes through other
-gradients, and can be pulled much harder.
+The pull is along the bore, on a seated tray. It depends on the field's gradient at the pockets,
+which readings on a sphere can't give. A tray on its way in or out passes through other gradients,
+and can be pulled much harder.
 
 ## How far to trust it
 Nothing has been tried on a real magnet.
@@ -108,6 +113,7 @@ Nothing has been tried on a real magnet.
 | The predicted field is the readings plus the effects of the whole plates. Each effect comes from its own pocket and reading, rounded to a femtotesla. | The formula for one plate's effect, and the printed ppm, rms and mean |
 | A tray's plates and pull take in all of its pockets, and the pull after is that of the plan's counts. | The formula for one plate's pull, adding up the forces, the iron's weight, and printing the table |
 | The trays are left alone unless the predicted spread is less than the present one. | That a plan which helps is found |
+| The report begins with its warnings. Every stray reading has one. The last is of too few points, with both counts, just when there are too few and the plan changes something. | Numbering the lines, taking a reading's digits as a whole number, the order and words of the warnings, and that no other reading gets one |
 
 Checked on every run: each pocket's change gains more than its price, and so does the whole plan.
 The search leaves out what fails that check, and it's proved that no plan gets past it. Working out
@@ -126,5 +132,5 @@ How good the plans are is only tested:
   `--rework-price`, so it's worth trying a few.
 
 The scripts in test/ need Python 3. They follow the printed plans on a separately written
-simulation, and check every figure, with and without gradients. slow/large.py does so for the largest
+simulation, and check every figure and warning, with and without gradients. slow/large.py does so for the largest
 magnet, and is run by hand.

@@ -28,9 +28,8 @@ fn warning_lines(warnings: [Warning]) -> Text {
 fn warning_line(warning: Warning) -> Text {
   match warning {
     :stray(line) => "Warning: the reading on line {line} is far from the rest. Check it first.\n"
-    :few_points(points, pockets) =>
-      "Warning: fewer points ({points}) than pockets ({pockets})."
-        + " The field between the points may get worse.\n"
+    :few_points(points, pockets) => "Warning: fewer points ({points}) than pockets ({pockets})."
+      + " The field between the points may get worse.\n"
   }
 }
 

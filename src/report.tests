@@ -17,6 +17,8 @@ fn three_trays() -> Magnet {
 test "changes are grouped by tray, and the pull is that of the new counts" {
   magnet = three_trays()
   expect report(Plan(magnet, [3, 1, 1, 10])) == """
+    Warning: fewer points (2) than pockets (4). The field between the points may get worse.
+
     Change 3 pockets in 2 trays. Plates to add: 12, to remove: 2.
 
     Tray right
@@ -98,6 +100,14 @@ fn expected_changes(slots: [Slot], trays: [Rack]) -> List<Text> {
   removed = slots.sum(slot => max(slot.before - slot.after, 0))
   places = "{pockets} in {opened.with_noun("tray", "trays")}"
   lines.insert(0, "Change {places}. Plates to add: {added}, to remove: {removed}.")
+  if slots.size > 2 {
+    lines.insert(
+      0,
+      "Warning: fewer points (2) than pockets ({slots.size})."
+        + " The field between the points may get worse.",
+    )
+  }
+
   lines
 }
 

@@ -26,7 +26,7 @@ fn appearance(name: Str) -> Text {
 
 // Two positions have the same key just when their coordinates are equal as numbers, as 0 and -0
 // are.
-fn position_key(position: Vec3<F64>) -> (u64, u64, u64) {
+pub fn position_key(position: Vec3<F64>) -> (u64, u64, u64) {
   (coordinate_key(position.x), coordinate_key(position.y), coordinate_key(position.z))
 }
 
@@ -38,7 +38,7 @@ pub data Reading {
   position: Vec3<F64>,
   field: Tesla,
   line: Int,  // Where it is in its file, counting the header and blank lines.
-}
+} where position.x.is_finite() and position.y.is_finite() and position.z.is_finite()
 
 pub data Pocket {
   tray: Text,

@@ -1,7 +1,7 @@
 // Reasons to doubt a plan. They're found from the finished plan, so they can't change it.
 
 import ./plan { Plan, changes_nothing }
-import ./survey { Reading, Tesla }
+import ./survey { Reading, Tesla, position_key }
 
 // Fewer readings say too little of what's usual.
 const min_readings = 20
@@ -21,7 +21,15 @@ pub fn warnings_for(plan: Plan) -> List<Warning> {
     points == different_positions(readings) and pockets == usable_pockets(plan)
   }
 
-  stray_lines(plan.magnet.readings).map(line => Warning.stray(line))
+  magnet = plan.magnet
+  var warnings = stray_lines(magnet.readings).map(line => Warning.stray(line))
+  points = count_points(magnet.readings)
+  pockets = magnet.pockets.count(pocket => pocket.capacity > 0)
+  if points < pockets and plan.counts != magnet.present_counts() {
+    warnings.push(:few_points(points, pockets))
+  }
+
+  warnings
 }
 
 spec fn has_too_few_points(plan: Plan) -> Bool {
@@ -29,14 +37,32 @@ spec fn has_too_few_points(plan: Plan) -> Bool {
     and not changes_nothing(plan.magnet, plan.counts)
 }
 
+spec fn usable_pockets(plan: Plan) -> Int { plan.magnet.pockets.count(one => one.capacity != 0) }
+
 // A position counts the first time that it's read.
 spec fn different_positions(readings: [Reading]) -> Int {
   last = readings.last() else return 0
   earlier = readings[..readings.size - 1]
-  different_positions(earlier) + if earlier.any(one => one.position == last.position) { 0 } else { 1 }
+  different_positions(earlier)
+    + if earlier.any(one => one.position == last.position) { 0 } else { 1 }
 }
 
-fn usable_pockets(plan: Plan) -> Int { plan.magnet.pockets.count(pocket => pocket.capacity > 0) }
+fn count_points(readings: [Reading]) -> Int {
+  claim result == different_positions(readings)
+
+  var seen = Set<(u64, u64, u64)>()
+  for at, reading in readings {
+    invariant seen.size == different_positions(readings[..at])
+    invariant every one in readings[..at] { seen.has(position_key(one.position)) }
+    invariant every key in seen {
+      any one in readings[..at] { key == position_key(one.position) }
+    }
+
+    seen.add(position_key(reading.position))
+  }
+
+  seen.size
+}
 
 // The lines of the readings that are far from the rest, in the file's order.
 fn stray_lines(readings: [Reading]) -> List<Int> {

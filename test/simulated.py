@@ -141,16 +141,22 @@ class Magnet:
         assert list(changes) == [key for keys in self.trays().values() for key in keys if key in changes]
         return changes
 
-    def expected_warnings(self, field_before):
+    def expected_warnings(self, field_before, changes):
         fields = [Fraction(str(value)) for value in field_before]
         tenth, ten_ppm = len(fields) // 10, statistics.mean(fields) / 100_000
         low, *_, high = sorted(fields)[tenth : len(fields) - tenth]
         margin = max(3 * (high - low), ten_ppm)
-        return [
+        warnings = [
             f"Warning: the reading on line {line} is far from the rest. Check it first."
             for line, value in enumerate(fields, 2)
             if len(fields) >= 20 and not low - margin <= value <= high + margin
         ]
+
+        points, pockets = len(set(self.points)), sum(room > 0 for room in self.capacities.values())
+        if changes and points < pockets:
+            risk = "The field between the points may get worse."
+            warnings.append(f"Warning: fewer points ({points}) than pockets ({pockets}). {risk}")
+        return warnings
 
     def check_summary(self, summary, changes):
         if not changes:
@@ -212,7 +218,7 @@ class Magnet:
         field_before, plates_before = self.field, dict(self.plates)
         changes = self.follow(sections)
         assert not changes or spread(self.field) < spread(field_before)
-        assert warnings == self.expected_warnings(field_before), warnings
+        assert warnings == self.expected_warnings(field_before, changes), warnings
         self.check_summary(summary, changes)
         self.check_evenness(evenness, field_before)
         self.check_pulls(pulls, plates_before)
