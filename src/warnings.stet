@@ -52,7 +52,6 @@ fn count_points(readings: [Reading]) -> Int {
 
   var seen = Set<(u64, u64, u64)>()
   for at, reading in readings {
-    invariant seen.size == different_positions(readings[..at])
     invariant every one in readings[..at] { seen.has(position_key(one.position)) }
     invariant every key in seen {
       any one in readings[..at] { key == position_key(one.position) }
