@@ -481,3 +481,22 @@ test "a change is warned of just when there are fewer points than pockets that c
     expect warnings_in(outcome).join("\n") == if applies { warning } else { "" }
   })
 }
+
+// At this strength, multiplying a float by 1e15 can miss a reading by a femtotesla.
+test "a reading is stray only if it's more than three widths outside the band" with scenarios {
+  low = 4_200_000_000 + each(0..10)
+  band = "200,0,0,{low}e-9\n200,0,0,{low + 100_000}e-9\n".repeat(9)
+  past = each(0, 1)
+  with_files(() => {
+    outliers = "0,200,0,{low + 400_000 + past}e-9\n0,0,200,{low - 300_000 - past}e-9\n"
+    expect warnings_in(shim(band + outliers, one_pocket)).size == 2 * past
+  })
+}
+
+test "it takes 20 readings to call one stray" with scenarios {
+  count = each(19, 20)
+  with_files(() => {
+    outcome = shim("200,0,0,1.5\n".repeat(count - 1) + "0,200,0,1.4\n", one_pocket)
+    expect warnings_in(outcome).size == count - 19
+  })
+}
