@@ -9,19 +9,22 @@ None.
    the counts that the plan shows.
 3. The predicted field and pull are those of the whole plates in the plan, and not of the linear
    program's fractions.
-4. I'm only told to touch the trays if the predicted spread is less than the present one.
+4. I'm only told to touch the trays if the predicted spread is less than the present one. With
+   a fit, that's the spread over the sphere, with the plan's whole plates.
 5. A file that can't describe a magnet is refused with the reason, and gives no plan.
 6. I never get a plan for readings that contradict the field or the sphere that I stated.
 7. A warning never changes the plan, its figures or the exit code.
 8. I never get a plan without every warning that applies to it.
+9. I never get a plan from a fit that the readings can't support.
 
 ## Other rules
 - Rework is counted in pockets opened, and not in trays drawn out.
 - A change isn't made unless it evens the field by more than its price. That holds for the plan as
-  a whole, and for each pocket, given the plan's other changes.
+  a whole, and for each pocket, given the plan's other changes. With a fit, the field is that of the
+  readings and the 1,000 estimates together.
 - Only added iron has a price. Taking iron out earns nothing by itself.
-- Both columns of ppm are relative to the mean of the readings. The plan doesn't try to keep that
-  mean, and prints the new one.
+- All ppm, in both columns and both tables, are relative to the mean of the readings. The plan
+  doesn't try to keep that mean, and prints the new one.
 - The plates and iron in the table of pulls are those after the change. Iron weighs 7.87 g/cm³.
 - Trays and pockets are printed in the order of the pockets file. Their names are case-sensitive.
 - Column names may be in any order and case, but no two may be the same. Other columns are ignored,
@@ -42,3 +45,10 @@ None.
 - A stray reading's 10 ppm is of the mean of all the readings, strays included, like the report's
   other ppm. Readings are compared by their digits, to 15 decimal places.
 - Two readings are of the same point only if their coordinates are equal as numbers.
+- A fit that the readings can't support is refused before its estimates are checked for units.
+- Weights whose squares add up to just 100 are accepted. The comparison allows one more part in
+  10¹², for rounding.
+- In the limit of 1,000 T, at a reading or an estimate, each pocket's effect counts without its sign,
+  and a pocket that holds nothing counts as holding one plate.
+- The warning of a poor fit goes by the misfit and the predicted spread over the sphere to the
+  femtotesla, and not as they're printed. So a misfit that prints as 1.00 ppm may get one.
