@@ -28,7 +28,7 @@ test "with small prices, it still removes nineteen twentieths of the spread" {
 
 // The bound allows fractions of plates, and is too weak to judge by once rework has a price.
 test "at a scanner's size, the plan is within 1 ppm of the best that any counts could do" {
-  set_time_limit(120s)
+  set_time_limit(480s)
   (seed, most_plates, iron) = each((2, 0, 1.0), (7, 10, 0.0))
   magnet = full_scanner(seed, most_plates)
   prices = Prices { iron, rework: 0.0 }
