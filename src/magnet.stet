@@ -1,4 +1,4 @@
-// The magnet as the planner sees it: the field at each reading, and what a plate in each pocket
+// The magnet as the planner sees it: the field at each point, and what a plate in each pocket
 // adds to it. Fields are whole femtoteslas, so that sums are exact and their order doesn't matter.
 
 import math
@@ -18,20 +18,20 @@ pub type Magnet {
   pub readonly plate: Plate,
   pub readonly readings: List<Reading>,
   pub readonly pockets: List<Pocket>,
-  pub readonly measured: List<Int>,       // The field at each reading.
-  pub readonly effects: List<List<Int>>,  // What one plate adds, by pocket and then by reading.
+  pub readonly present_field: List<Int>,  // The field at each point.
+  pub readonly effects: List<List<Int>>,  // What one plate adds, by pocket and then by point.
   one_ppm: F64,
 }
-  claim @measured.size >= 2 and @effects.size == @pockets.size
-  claim every effect in @effects { effect.size == @measured.size }
+  claim @present_field.size >= 2 and @effects.size == @pockets.size
+  claim every effect in @effects { effect.size == @present_field.size }
 
 // No pocket or reading is lost, changed or moved, and each effect is that of its own pocket on its
 // own reading.
 pub spec fn Magnet.is_made_from(self, readings: [Reading], pockets: [Pocket]) -> Bool {
   identical(@readings, readings)
     and identical(@pockets, pockets)
-    and @measured.size == readings.size
-    and (every at, reading in readings { is_rounded(@measured[at], reading.field) })
+    and @present_field.size == readings.size
+    and (every at, reading in readings { is_rounded(@present_field[at], reading.field) })
     and every at, pocket in pockets {
       every index, reading in readings {
         is_rounded(@effects[at][index], @plate.field_at(reading.position - pocket.position))
@@ -86,9 +86,9 @@ pub fn Magnet.new(readings: [Reading], take pockets: List<Pocket>, plate: Plate)
 
   if not is_load_finite(plate, pockets) { fail Error.too_heavy }
 
-  measured = readings.map(reading => whole(reading.field * femtoteslas_per_tesla))
+  present_field = readings.map(reading => whole(reading.field * femtoteslas_per_tesla))
   effects = pockets.map(pocket => readings.map(reading => whole(effect_of(plate, pocket, reading))))
-  Magnet { plate, readings, pockets, measured, effects, one_ppm: mean(measured) / 1e6 }
+  Magnet { plate, readings, pockets, present_field, effects, one_ppm: mean(present_field) / 1e6 }
 }
 
 // An infinite weight or pull would turn into NaN in a price or in the report. Doubling them leaves

@@ -6,10 +6,10 @@ fn build(one: Pocket, plate: Plate = unit_plate) -> Magnet {
 
 test "readings and effects are in femtoteslas" {
   magnet = seesaw(4.0, left_plates: 3)
-  expect magnet.measured == [1_000_002_000_000_000, 999_998_000_000_000]
+  expect magnet.present_field == [1_000_002_000_000_000, 999_998_000_000_000]
   expect magnet.effects == [[-1_000_000_000, -37_037_037], [-37_037_037, -1_000_000_000]]
   expect magnet.present_counts() == [0, 3]
-  expect mean_tesla(magnet.measured) == 1.0
+  expect mean_tesla(magnet.present_field) == 1.0
   expect magnet.ppm(4_000_000_000).is_near(4.0, 1e-12)
 }
 
@@ -21,7 +21,7 @@ test "a sphere is refused if its radius is under 1 mm, and one reading may be at
   center = reading(0.0, 0.0, 0.0, 0.0)
   pockets: List<Pocket> = [pocket("A", "1", 200.0, 0.0, 0.0)]
   expect Magnet([center, reading(0.0, 0.999, 0.0, 1.0)], pockets, unit_plate) fails :tiny_sphere
-  expect Magnet([center, reading(0.0, 1.0, 0.0, 1.0)], pockets, unit_plate).measured.size == 2
+  expect Magnet([center, reading(0.0, 1.0, 0.0, 1.0)], pockets, unit_plate).present_field.size == 2
 }
 
 test "plates whose field would overflow are refused" {

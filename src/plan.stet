@@ -7,17 +7,17 @@ import ./survey { Pocket }
 pub type Plan {
   pub readonly magnet: read Magnet,
   pub readonly counts: List<Int>,  // The plates in each pocket afterward.
-  pub readonly field: List<Int>,   // The field at each reading afterward.
+  pub readonly field: List<Int>,   // The field at each point afterward.
 }
   // Every pocket holds a whole number of plates within its capacity.
   claim fits(@magnet, @counts)
 
   // The prediction is for those very counts.
-  claim @field.size == @magnet.measured.size
+  claim @field.size == @magnet.present_field.size
   claim every at, value in @field { value == field_with(@magnet, @counts, at) }
 
   // The trays are left alone unless the field gets more even.
-  claim changes_nothing(@magnet, @counts) or is_more_even(@field, @magnet.measured)
+  claim changes_nothing(@magnet, @counts) or is_more_even(@field, @magnet.present_field)
 
 pub spec fn fits(magnet: Magnet, counts: [Int]) -> Bool {
   counts.size == magnet.pockets.size
@@ -25,16 +25,16 @@ pub spec fn fits(magnet: Magnet, counts: [Int]) -> Bool {
 }
 
 // The readings were taken with the present plates in place, so only the differences count.
-spec fn field_with(magnet: Magnet, counts: [Int], reading: Int) -> Int {
-  magnet.measured[reading] + range_list(0, counts.size)
-    .sum(at => (counts[at] - magnet.pockets[at].plates) * magnet.effects[at][reading])
+spec fn field_with(magnet: Magnet, counts: [Int], point: Int) -> Int {
+  magnet.present_field[point] + range_list(0, counts.size)
+    .sum(at => (counts[at] - magnet.pockets[at].plates) * magnet.effects[at][point])
 }
 
 pub spec fn changes_nothing(magnet: Magnet, counts: [Int]) -> Bool {
   every at, count in counts { count == magnet.pockets[at].plates }
 }
 
-// Some two of the old readings are further apart than any two of the new ones.
+// Some two of the old values are further apart than any two of the new ones.
 spec fn is_more_even(after: [Int], before: [Int]) -> Bool {
   any high in before {
     any low in before {
@@ -61,22 +61,22 @@ pub fn spread(field: [Int]) -> Int {
   high - low
 }
 
-// The field at each reading, if the pockets held these counts.
+// The field at each point, if the pockets held these counts.
 pub fn predict(magnet: Magnet, counts: [Int]) -> List<Int> {
   require counts.size == magnet.pockets.size
-  claim result.size == magnet.measured.size
+  claim result.size == magnet.present_field.size
   claim every at, value in result { value == field_with(magnet, counts, at) }
 
-  List.filled_by(magnet.measured.size, reading => predict_one(magnet, counts, reading))
+  List.filled_by(magnet.present_field.size, point => predict_one(magnet, counts, point))
 }
 
-fn predict_one(magnet: Magnet, counts: [Int], reading: Size) -> Int {
-  require counts.size == magnet.pockets.size, reading < magnet.measured.size
-  claim result == field_with(magnet, counts, reading)
+fn predict_one(magnet: Magnet, counts: [Int], point: Size) -> Int {
+  require counts.size == magnet.pockets.size, point < magnet.present_field.size
+  claim result == field_with(magnet, counts, point)
 
-  var value = magnet.measured[reading]
+  var value = magnet.present_field[point]
   for at in 0..counts.size {
-    value += (counts[at] - magnet.pockets[at].plates) * magnet.effects[at][reading]
+    value += (counts[at] - magnet.pockets[at].plates) * magnet.effects[at][point]
   }
 
   value
@@ -86,14 +86,16 @@ fn predict_one(magnet: Magnet, counts: [Int], reading: Size) -> Int {
 pub fn Plan.new(magnet: Magnet, proposed: [Int]) -> Plan {
   proved require fits(magnet, proposed)
   claim identical(result.magnet, magnet)
-  claim if is_more_even(predict(magnet, proposed), magnet.measured) {
+  claim if is_more_even(predict(magnet, proposed), magnet.present_field) {
     result.counts == proposed
   } else {
     changes_nothing(magnet, result.counts)
   }
 
   field = predict(magnet, proposed)
-  if spread(field) < spread(magnet.measured) { return Plan { magnet, counts: proposed, field } }
+  if spread(field) < spread(magnet.present_field) {
+    return Plan { magnet, counts: proposed, field }
+  }
 
   present = magnet.present_counts()
   Plan { magnet, counts: present, field: predict(magnet, present) }

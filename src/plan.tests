@@ -15,6 +15,6 @@ test "counts that spoil the field, or only tie with it, leave the trays alone" {
   magnet = seesaw(4.0, right_plates: 1, left_plates: 3)
   plan = Plan(magnet, each([0, 3], [10, 0], [2, 4]))
   expect plan.counts == [1, 3]
-  expect plan.field == magnet.measured
+  expect plan.field == magnet.present_field
   expect plan.instruction(each(0, 1)) == :leave
 }

@@ -54,6 +54,6 @@ pub fn Prices.first_unpaid(self, magnet: Magnet, counts: [Int]) -> Size? {
 // How many ppm wider the spread of `field` would be without this change to one pocket.
 fn gain(magnet: Magnet, field: [Int], at: Size, change: Int) -> F64 {
   effect = magnet.effects[at]
-  without = List.filled_by(field.size, reading => field[reading] - change * effect[reading])
+  without = List.filled_by(field.size, point => field[point] - change * effect[point])
   magnet.ppm(spread(without) - spread(field))
 }

@@ -21,7 +21,7 @@ type Search {
   counts: List<Int>,
   field: List<Int>,
   spread: F64 = 0.0,       // in ppm
-  order: List<Size> = [],  // The readings, from the extremes inward.
+  order: List<Size> = [],  // The points, from the extremes inward.
 }
   claim fits(@magnet, @counts)
 
@@ -90,8 +90,8 @@ fn Search.total_after(self, move: Move) -> F64 {
 fn Search.spread_after(self, move: Move) -> Int {
   effect = @magnet.effects[move.pocket]
   var low = Int.max_value(), high = Int.min_value()
-  for reading, before in @field {
-    value = before + move.plates * effect[reading]
+  for point, before in @field {
+    value = before + move.plates * effect[point]
     (low, high) = (min(low, value), max(high, value))
   }
 
@@ -135,7 +135,7 @@ fn Search.try_moves(edit self, moves: [Move]) -> Bool {
 
   if not @stays_within(moves, allowed_spread) { return false }
 
-  @field = List.filled_by(@field.size, reading => @field_after(moves, reading))
+  @field = List.filled_by(@field.size, point => @field_after(moves, point))
   for move in moves { @counts[move.pocket] += move.plates }
   @review_field()
   true
@@ -156,11 +156,11 @@ fn Search.undo_unpaid(edit self) -> Bool {
   undid
 }
 
-// The extremes come first, so most moves are ruled out after a few readings.
+// The extremes come first, so most moves are ruled out after a few points.
 fn Search.stays_within(self, moves: [Move], allowed_spread: F64) -> Bool {
   var low = Int.max_value(), high = Int.min_value()
-  for reading in @order {
-    value = @field_after(moves, reading)
+  for point in @order {
+    value = @field_after(moves, point)
     (low, high) = (min(low, value), max(high, value))
     if @magnet.ppm(high - low) > allowed_spread { return false }
   }
@@ -168,13 +168,13 @@ fn Search.stays_within(self, moves: [Move], allowed_spread: F64) -> Bool {
   true
 }
 
-fn Search.field_after(self, moves: [Move], reading: Size) -> Int {
-  @field[reading] + moves.sum(move => move.plates * @magnet.effects[move.pocket][reading])
+fn Search.field_after(self, moves: [Move], point: Size) -> Int {
+  @field[point] + moves.sum(move => move.plates * @magnet.effects[move.pocket][point])
 }
 
 fn Search.review_field(edit self) {
   @spread = @magnet.ppm(spread(@field))
-  rising = List.filled_by(@field.size, reading => reading).sorted_by(reading => @field[reading])
+  rising = List.filled_by(@field.size, point => point).sorted_by(point => @field[point])
   @order = List.filled_by(rising.size, at => if at % 2 == 0 {
     rising[at / 2]
   } else {

@@ -1,6 +1,6 @@
 // The linear program, in which plates may be fractions, and the rounding of its answer.
 //
-// Only differences between readings matter, so the mean is taken out of the field and of each
+// Only differences between points matter, so the mean is taken out of the field and of each
 // effect. The spread is then how far the field reaches above 0 plus how far it reaches below, and
 // those are the last two variables. Fields are in units of the present spread.
 
@@ -37,7 +37,7 @@ pub type Relaxation {
 pub fn Relaxation.new(magnet: Magnet, prices: Prices, earlier: List<F64>? = none) -> Relaxation {
   claim if succeeds { identical(result.magnet, magnet) }
 
-  unit = max(spread(magnet.measured), 1)
+  unit = max(spread(magnet.present_field), 1)
   levers = useful_levers(magnet, prices, earlier, unit)
   var variables = levers.map(lever => {
     effect = magnet.effects[lever.pocket]
@@ -45,12 +45,12 @@ pub fn Relaxation.new(magnet: Magnet, prices: Prices, earlier: List<F64>? = none
     Variable { cost: lever.cost, high: F64(lever.room) * lever.strength, coefficients }
   })
 
-  zeros = List.filled(magnet.measured.size, 0.0)
-  minus_ones = List.filled(magnet.measured.size, -1.0)
+  zeros = List.filled(magnet.present_field.size, 0.0)
+  minus_ones = List.filled(magnet.present_field.size, -1.0)
   variables.push(Variable { cost: 1.0, high: F64.infinity(), coefficients: minus_ones + zeros })
   variables.push(Variable { cost: 1.0, high: F64.infinity(), coefficients: zeros + minus_ones })
 
-  solver = Solver(variables, both_ways(magnet.measured, -unit))
+  solver = Solver(variables, both_ways(magnet.present_field, -unit))
   var relaxation = Relaxation { magnet, levers, solver }
   relaxation.solve()
   relaxation

@@ -66,12 +66,12 @@ test "a pocket that the earlier solve barely used carries its whole price of ope
 // optimum.
 pub fn lower_bound(relaxation: Relaxation, prices: Prices, surcharge: F64 = 0.0) -> F64 {
   magnet = relaxation.magnet
-  size = magnet.measured.size
+  size = magnet.present_field.size
   suggested = shadow_prices(relaxation.solver).map(weight => max(weight, 0.0))
   (above, below) = (max(math.sum(suggested[..size]), 1.0), max(math.sum(suggested[size..]), 1.0))
   weights = List.filled_by(size, at => suggested[at] / above - suggested[size + at] / below)
 
-  var bound = weighted(magnet, magnet.measured, weights)
+  var bound = weighted(magnet, magnet.present_field, weights)
   for at, pocket in magnet.pockets {
     per_plate = weighted(magnet, magnet.effects[at], weights)
     var least = 0.0
@@ -102,7 +102,8 @@ fn price_of(magnet: Magnet, prices: Prices, surcharge: F64, at: Size, change: F6
 
 // The spread that these fractions of plates give, plus their prices.
 fn fractional_total(magnet: Magnet, prices: Prices, surcharge: F64, changes: [F64]) -> F64 {
-  var field = magnet.measured.map(value => magnet.ppm(value - magnet.measured[0])), total = 0.0
+  var field = magnet.present_field.map(value => magnet.ppm(value - magnet.present_field[0]))
+  var total = 0.0
   for at, change in changes {
     total += price_of(magnet, prices, surcharge, at, change)
     for reading, effect in magnet.effects[at] { field[reading] += change * magnet.ppm(effect) }
@@ -118,7 +119,7 @@ fn expect_optimum(relaxation: Relaxation, prices: Prices) {
 
   // The solver's values may be off by a share of the spread. Its weights may be off by 1e-10, which
   // the bound multiplies by the effect of each full pocket.
-  var tolerance = 1e-7 * magnet.ppm(spread(magnet.measured))
+  var tolerance = 1e-7 * magnet.ppm(spread(magnet.present_field))
   for at, pocket in magnet.pockets {
     tolerance += 1e-10 * F64(pocket.capacity) * magnet.ppm(spread(magnet.effects[at]))
     expect -1e-3 <= F64(pocket.plates) + relaxation.changes[at] <= F64(pocket.capacity) + 1e-3

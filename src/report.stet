@@ -101,9 +101,9 @@ spec fn tells_how_to_reach(cells: [Text], pocket: Pocket, count: Int) -> Bool {
 
 fn evenness(plan: Plan) -> Text {
   magnet = plan.magnet
-  both = [magnet.measured, plan.field]
+  both = [magnet.present_field, plan.field]
   rows: List<List<Text>> = [
-    ["Field at {magnet.measured.size} readings", "now", "predicted"],
+    ["Field at {magnet.present_field.size} readings", "now", "predicted"],
     ["  peak to peak (ppm)"] + both.map(field => magnet.ppm(spread(field)).to_fixed(2)),
     ["  rms (ppm)"] + both.map(field => rms_ppm(magnet, field).to_fixed(2)),
     ["  mean (T)"] + both.map(field => mean_tesla(field).to_fixed(7)),

@@ -23,7 +23,7 @@ test "it evens a scanner perfectly where that's possible" {
 test "with small prices, it still removes nineteen twentieths of the spread" {
   (magnet, _) = scanner(each(0..8))
   plan = find_plan(magnet, Prices { iron: 1.0, rework: 0.01 })
-  expect spread(plan.field) < spread(magnet.measured) / 20
+  expect spread(plan.field) < spread(magnet.present_field) / 20
 }
 
 // The bound allows fractions of plates, and is too weak to judge by once rework has a price.
@@ -70,7 +70,7 @@ fn expect_each_change_pays(plan: Plan, prices: Prices) {
     expect magnet.ppm(spread(predict(magnet, without)) - spread(plan.field)) > price
   }
 
-  expect magnet.ppm(spread(magnet.measured) - spread(plan.field)) >= whole_price
+  expect magnet.ppm(spread(magnet.present_field) - spread(plan.field)) >= whole_price
 }
 
 // Four plates gain 4 * 26 / 27 ppm, which is 3.85185.
@@ -146,7 +146,7 @@ test "no change to one pocket beats the plan, whether it's made instead or as we
   magnet = scattered(seed, pockets, readings + 1, 10.0.powi(volume))
   prices = Prices {
     iron: iron.map(exponent => 10.0.powi(exponent)) else 0.0,
-    rework: F64(rework) / 500.0 * magnet.ppm(spread(magnet.measured)),
+    rework: F64(rework) / 500.0 * magnet.ppm(spread(magnet.present_field)),
   }
 
   counts = find_plan(magnet, prices).counts
