@@ -119,3 +119,12 @@ pub fn full_scanner(seed: Int, most_plates: Int) -> Magnet {
 
   Magnet(readings, pockets, plate) catch e { panic("{e}") }
 }
+
+// Where a probe reads a sphere of radius 225 mm: in planes across z, at even angles from `turn`.
+pub fn probe_map(planes: Size, angles: Size, turn: F64 = 0.0) -> List<vectors.Vec3<F64>> {
+  List.filled_by(planes * angles, at => {
+    polar = pi * (F64(at / angles) + 0.5) / F64(planes)
+    (ring, angle) = (225.0 * polar.sin(), turn + tau * F64(at % angles) / F64(angles))
+    vectors.vec3(ring * angle.cos(), ring * angle.sin(), 225.0 * polar.cos())
+  })
+}

@@ -26,7 +26,7 @@ fn appearance(name: Str) -> Text {
 
 // Two positions have the same key just when their coordinates are equal as numbers, as 0 and -0
 // are.
-pub fn position_key(position: Vec3<F64>) -> (u64, u64, u64) {
+fn position_key(position: Vec3<F64>) -> (u64, u64, u64) {
   (coordinate_key(position.x), coordinate_key(position.y), coordinate_key(position.z))
 }
 
@@ -39,6 +39,30 @@ pub data Reading {
   field: Tesla,
   line: Int,  // Where it is in its file, counting the header and blank lines.
 } where position.x.is_finite() and position.y.is_finite() and position.z.is_finite()
+
+// A position counts the first time that it's read.
+pub spec fn different_positions(readings: [Reading]) -> Int {
+  last = readings.last() else return 0
+  earlier = readings[..readings.size - 1]
+  different_positions(earlier)
+    + if earlier.any(one => one.position == last.position) { 0 } else { 1 }
+}
+
+pub fn count_points(readings: [Reading]) -> Int {
+  claim result == different_positions(readings)
+
+  var seen = Set<(u64, u64, u64)>()
+  for at, reading in readings {
+    invariant every one in readings[..at] { seen.has(position_key(one.position)) }
+    invariant every key in seen {
+      any one in readings[..at] { key == position_key(one.position) }
+    }
+
+    seen.add(position_key(reading.position))
+  }
+
+  seen.size
+}
 
 pub data Pocket {
   tray: Text,

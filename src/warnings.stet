@@ -1,7 +1,7 @@
 // Reasons to doubt a plan. They're found from the finished plan, so they can't change it.
 
 import ./plan { Plan, changes_nothing }
-import ./survey { Reading, Tesla, position_key }
+import ./survey { Reading, Tesla, count_points, different_positions }
 
 // Fewer readings say too little of what's usual.
 const min_readings = 20
@@ -38,30 +38,6 @@ spec fn has_too_few_points(plan: Plan) -> Bool {
 }
 
 spec fn usable_pockets(plan: Plan) -> Int { plan.magnet.pockets.count(one => one.capacity != 0) }
-
-// A position counts the first time that it's read.
-spec fn different_positions(readings: [Reading]) -> Int {
-  last = readings.last() else return 0
-  earlier = readings[..readings.size - 1]
-  different_positions(earlier)
-    + if earlier.any(one => one.position == last.position) { 0 } else { 1 }
-}
-
-fn count_points(readings: [Reading]) -> Int {
-  claim result == different_positions(readings)
-
-  var seen = Set<(u64, u64, u64)>()
-  for at, reading in readings {
-    invariant every one in readings[..at] { seen.has(position_key(one.position)) }
-    invariant every key in seen {
-      any one in readings[..at] { key == position_key(one.position) }
-    }
-
-    seen.add(position_key(reading.position))
-  }
-
-  seen.size
-}
 
 // The lines of the readings that are far from the rest, in the file's order.
 fn stray_lines(readings: [Reading]) -> List<Int> {
