@@ -142,6 +142,17 @@ pub fn Magnet.with_fit(self, harmonics: Harmonics) -> Magnet {
   Magnet { ..self, present_field, effects, fit }
 }
 
+// How far each reading is from the estimate at its position. That may be out of a reading's range,
+// but it fits an Int, since a harmonic is largest on the sphere, where the fit has been checked.
+pub fn Magnet.misfits(self, fit: Fit) -> List<Int> {
+  claim result.size == @readings.size
+
+  List.filled_by(@readings.size, at => {
+    field = fit.value_at(@readings[at].position) + F64(plates_field(@pockets, @effects, at))
+    (@present_field[at] - whole(field)).abs()
+  })
+}
+
 // What the plates that are in the magnet now add at one point.
 fn plates_field(pockets: [Pocket], effects: [List<Int>], point: Size) -> Int {
   claim result == range_list(0, pockets.size).sum(at => pockets[at].plates * effects[at][point])

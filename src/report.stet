@@ -3,6 +3,7 @@
 import math
 import unicode
 import ./magnet { Magnet, mean_tesla }
+import ./misfit { printed_ppm, worst_misfit }
 import ./plan { Plan, spread }
 import ./survey { Pocket }
 import ./trays { Tray, lists_its_changes, trays_of }
@@ -101,9 +102,22 @@ spec fn tells_how_to_reach(cells: [Text], pocket: Pocket, count: Int) -> Bool {
 
 fn evenness(plan: Plan) -> Text {
   magnet = plan.magnet
-  both = [magnet.present_field, plan.field]
+  count = magnet.readings.size
+  at_readings = field_table(plan, "Field at {count} readings", count)
+  fit = magnet.fit else return at_readings
+
+  worst = worst_misfit(magnet, fit)
+  "{at_readings}\n{field_table(plan, "Field over the sphere", plan.field.size)}"
+    + "Fit of {fit.harmonics.term_count()} terms:"
+    + " worst misfit {printed_ppm(magnet, worst.size)} ppm, on line {worst.line}.\n"
+}
+
+// The field now and as predicted, at this many of the first points.
+fn field_table(plan: Plan, heading: Str, points: Size) -> Text {
+  magnet = plan.magnet
+  both = [magnet.present_field[..points], plan.field[..points]]
   rows: List<List<Text>> = [
-    ["Field at {magnet.present_field.size} readings", "now", "predicted"],
+    [heading, "now", "predicted"],
     ["  peak to peak (ppm)"] + both.map(field => magnet.ppm(spread(field)).to_fixed(2)),
     ["  rms (ppm)"] + both.map(field => rms_ppm(magnet, field).to_fixed(2)),
     ["  mean (T)"] + both.map(field => mean_tesla(field).to_fixed(7)),
@@ -112,7 +126,7 @@ fn evenness(plan: Plan) -> Text {
   unicode.format_table(rows, [:left, :right, :right])
 }
 
-// The root mean square of the readings' differences from their mean.
+// The root mean square of the values' differences from their mean.
 fn rms_ppm(magnet: Magnet, field: [Int]) -> F64 {
   offsets = field.map(value => magnet.ppm(value - field[0]))
   mean = math.sum(offsets) / F64(offsets.size)

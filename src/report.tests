@@ -1,5 +1,7 @@
+import ./harmonics { Harmonics }
 import ./plate { Plate }
 import ./samples { pocket, reading, seesaw, unit_plate }
+import ./survey { Reading }
 
 // A unit plate has a moment of 0.01 A m², so it's pulled by 0.01 N for each T/m.
 fn three_trays() -> Magnet {
@@ -58,6 +60,34 @@ test "a plan with no changes says so, and without gradients the pull is a bound"
       left        0      0.000       0.0         0.0
 
     """
+}
+
+// The fit is a tilt of 4 ppm along z, and each reading is 0.25 ppm from it.
+test "with a fit, a table for the sphere and the worst misfit follow the readings' table" {
+  readings = [
+    Reading { ..reading(0.0, 0.0, 100.0, 2.25), line: 3 },
+    reading(0.0, 0.0, -100.0, -1.75),
+    reading(100.0, 0.0, 0.0, -0.25),
+    reading(-100.0, 0.0, 0.0, -0.25),
+  ]
+
+  magnet = Magnet(readings, [pocket("A", "1", 200.0, 0.0, 0.0)], unit_plate)
+    .with_fit(Harmonics { degree: 1, order: 0 })
+  expect report(Plan(magnet, [0])).contains("""
+
+    Field at 4 readings         now  predicted
+      peak to peak (ppm)       4.00       4.00
+      rms (ppm)                1.44       1.44
+      mean (T)            1.0000000  1.0000000
+
+    Field over the sphere        now  predicted
+      peak to peak (ppm)        4.25       4.25
+      rms (ppm)                 1.16       1.16
+      mean (T)             1.0000000  1.0000000
+    Fit of 2 terms: worst misfit 0.25 ppm, on line 3.
+
+    Most pull
+    """)
 }
 
 test "a name can't forge an instruction with a line break" {
