@@ -1,5 +1,6 @@
 import cli
 import io
+import ./harmonics { Degree, Harmonics, Order }
 import ./magnet { Magnet }
 import ./plate { Plate, Positive }
 import ./prices { Price, Prices }
@@ -28,7 +29,12 @@ data Options {
 
   nominal_field: Positive?,    // refuse readings over 10% from this field, in tesla
   sphere_diameter: Positive?,  // refuse a sphere of readings over 10% from this size, in mm
+
+  degree: Degree?,  // shim the whole sphere, by a fit of harmonics up to this degree
+  order: Order?,    // the fit's highest order, which is its degree by default
 }
+  where order is none or degree is not none, "--order needs --degree",
+    (order else 0) <= (degree else 0), "--order can't be above --degree"
 
 Options is cli.Cli {
   readings as "READINGS",
@@ -38,7 +44,9 @@ Options is cli.Cli {
   iron_price as "--iron-price PPM",
   rework_price as "--rework-price PPM",
   nominal_field as "--nominal-field TESLA",
-  sphere_diameter as "--sphere-diameter MM"
+  sphere_diameter as "--sphere-diameter MM",
+  degree as "--degree N",
+  order as "--order M"
 }
 
 fn Options.stated(self) -> Stated { Stated { field: @nominal_field, diameter: @sphere_diameter } }
@@ -112,12 +120,24 @@ fn read_magnet(options: Options) -> Magnet {
     result.plate.volume == options.plate_volume and result.plate.saturation == options.saturation
   }
 
+  // There's a fit just when one was asked for, and it's the one that was asked for.
+  claim if succeeds { (result.fit is none) == (options.degree is none) }
+  claim if succeeds and result.fit is some(fit) and options.degree is some(degree) {
+    fit.harmonics.degree == degree
+      and fit.harmonics.order == (options.order else degree)
+      and result.is_estimated_from(fit)
+  }
+
   readings = read_readings(options.readings)
   pockets = read_pockets(options.pockets)
   options.stated().check(readings) catch e { fail Refusal { message: "{options.readings}: {e}" } }
 
   plate = Plate { volume: options.plate_volume, saturation: options.saturation }
-  Magnet(readings, pockets, plate) catch e { fail Refusal { message: "{e}" } }
+  magnet = Magnet(readings, pockets, plate) catch e { fail Refusal { message: "{e}" } }
+
+  degree = options.degree else return magnet
+  harmonics = Harmonics { degree, order: options.order else degree }
+  magnet.with_fit(harmonics) catch e { fail Refusal { message: "{e}" } }
 }
 
 fn run(options: Options) {

@@ -25,7 +25,7 @@ pub fn warnings_for(plan: Plan) -> List<Warning> {
   var warnings = stray_lines(magnet.readings).map(line => Warning.stray(line))
   points = count_points(magnet.readings)
   pockets = magnet.pockets.count(pocket => pocket.capacity > 0)
-  if points < pockets and plan.counts != magnet.present_counts() {
+  if magnet.fit is none and points < pockets and plan.counts != magnet.present_counts() {
     warnings.push(:few_points(points, pockets))
   }
 
@@ -33,7 +33,8 @@ pub fn warnings_for(plan: Plan) -> List<Warning> {
 }
 
 spec fn has_too_few_points(plan: Plan) -> Bool {
-  different_positions(plan.magnet.readings) < usable_pockets(plan)
+  plan.magnet.fit is none
+    and different_positions(plan.magnet.readings) < usable_pockets(plan)
     and not changes_nothing(plan.magnet, plan.counts)
 }
 
