@@ -740,3 +740,87 @@ test "the degree is a whole number from 1 to 20, and the order one from 0 to it"
     for order in [0, 1] { expect_bad("--order {order}", "--order needs --degree") }
   })
 }
+
+test "a poor fit is warned of, with the line of its worst misfit" with scenarios {
+  readings = four_by_four.replace("0,120,160,1.499999196", "0,120,160,1.500029196")
+  expected = """
+    Warning: the fit is poor. Check line 15, or raise --degree or --order.
+
+    Change 2 pockets in 2 trays. Plates to add: 1, to remove: 2.
+
+    Tray 1
+      pocket 1  add  1  (1 -> 2)
+
+    Tray 2
+      pocket 1  remove  2  (2 -> 0)
+
+    Field at 16 readings        now  predicted
+      peak to peak (ppm)      30.46      25.02
+      rms (ppm)                6.48       5.52
+      mean (T)            1.4999995  1.5000003
+
+    Field over the sphere        now  predicted
+      peak to peak (ppm)       36.36      26.11
+      rms (ppm)                 5.30       4.29
+      mean (T)             1.4999995  1.5000002
+    Fit of 7 terms: worst misfit 10.06 ppm, on line 15.
+
+    Most pull on each tray, in newtons for each T/m of gradient (no gradients were given)
+      tray  plates  iron (kg)  pull now  pull after
+      1          2      0.003       0.3         0.7
+      2          0      0.000       0.7         0.0
+
+    """
+
+  with_files(() => {
+    expect shim(readings, two_pockets, "--degree 2 --order 1") == CommandResult { stdout: expected }
+  })
+}
+
+// With no plates in the magnet, the readings are fitted as they are.
+const empty_pocket = "1,1,360,0,0,3,0\n"
+
+fn poor_fit_warning(line: Int) -> Text {
+  "Warning: the fit is poor. Check line {line}, or raise --degree or --order."
+}
+
+// The two readings at the center are on either side of the fit, which tilts from pole to pole. Both
+// figures are in picoteslas, of which a million make 1 ppm.
+fn tilted_with_misfit(tilt: Int, misfit: Int) -> Text {
+  tesla = 1_000_000_000_000
+  "0,0,200,{tesla + tilt / 2}e-12\n0,0,-200,{tesla - tilt / 2}e-12\n"
+    + "0,0,0,{tesla + misfit}e-12\n0,0,0,{tesla - misfit}e-12\n"
+}
+
+test "a fit is poor only past both limits, even when the trays are left alone" with scenarios {
+  (tilt, limit) = each((0, 1_000_000), (10_000_000, 1_000_000), (30_000_000, 3_000_000))
+  options = "--degree 1 --order 0 --rework-price 1000"
+  with_files(() => {
+    expect warnings_in(shim(tilted_with_misfit(tilt, limit), empty_pocket, options)) == []
+
+    outcome = shim(tilted_with_misfit(tilt, limit + 1), empty_pocket, options)
+    expect warnings_in(outcome) == [poor_fit_warning(4)]
+    expect outcome.stdout.contains("Leave the trays alone")
+  })
+}
+
+test "a misfit is held against the predicted spread, and not the present one" with scenarios {
+  readings = tilted_with_misfit(30_000_000, 2_500_000)
+  pockets = "1,1,0,0,-600,60,0\n"
+  options = "--degree 1 --order 0"
+  with_files(() => {
+    expect warnings_in(shim(readings, pockets, options)) == [poor_fit_warning(4)]
+    expect warnings_in(shim(readings, pockets, "{options} --rework-price 1000")) == []
+  })
+}
+
+test "a poor fit is warned of after a stray reading, which is fitted like the rest" with scenarios {
+  readings = "0,0,200,1.5\n0,0,-200,1.5\n".repeat(10) + "\n200,0,0,1.5021\n"
+  with_files(() => {
+    outcome = shim(readings, empty_pocket, "--degree 1 --order 0 --rework-price 1000")
+    expect warnings_in(outcome) == [stray_warning(23), poor_fit_warning(23)]
+
+    // The fit is level, at 1.5001 T.
+    expect outcome.stdout.contains("Fit of 2 terms: worst misfit 1333.24 ppm, on line 23.\n")
+  })
+}

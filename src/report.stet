@@ -31,6 +31,8 @@ fn warning_line(warning: Warning) -> Text {
     :stray(line) => "Warning: the reading on line {line} is far from the rest. Check it first.\n"
     :few_points(points, pockets) => "Warning: fewer points ({points}) than pockets ({pockets})."
       + " The field between the points may get worse.\n"
+    :poor_fit(line) =>
+      "Warning: the fit is poor. Check line {line}, or raise --degree or --order.\n"
   }
 }
 

@@ -1,6 +1,7 @@
 // Reasons to doubt a plan. They're found from the finished plan, so they can't change it.
 
-import ./plan { Plan, changes_nothing }
+import ./misfit { worst_misfit }
+import ./plan { Plan, changes_nothing, spread }
 import ./survey { Reading, Tesla, count_points, different_positions }
 
 // Fewer readings say too little of what's usual.
@@ -8,7 +9,7 @@ const min_readings = 20
 
 type ExactTesla = Decimal(15)
 
-pub type Warning = stray(line: Int) | few_points(points: Int, pockets: Int)
+pub type Warning = stray(line: Int) | few_points(points: Int, pockets: Int) | poor_fit(line: Int)
 
 pub fn warnings_for(plan: Plan) -> List<Warning> {
   spec readings = plan.magnet.readings
@@ -21,15 +22,36 @@ pub fn warnings_for(plan: Plan) -> List<Warning> {
     points == different_positions(readings) and pockets == usable_pockets(plan)
   }
 
+  claim (result.last() is some(:poor_fit(_))) == has_poor_fit(plan)
+  claim if result.last() is some(:poor_fit(line)) and plan.magnet.fit is some(fit) {
+    line == worst_misfit(plan.magnet, fit).line
+  }
+
   magnet = plan.magnet
   var warnings = stray_lines(magnet.readings).map(line => Warning.stray(line))
+  if magnet.fit is some(fit) {
+    worst = worst_misfit(magnet, fit)
+    if magnet.ppm(worst.size) > 1.0 and 10 * i128(worst.size) > spread(plan.field) {
+      warnings.push(:poor_fit(worst.line))
+    }
+
+    return warnings
+  }
+
   points = count_points(magnet.readings)
   pockets = magnet.pockets.count(pocket => pocket.capacity > 0)
-  if magnet.fit is none and points < pockets and plan.counts != magnet.present_counts() {
+  if points < pockets and plan.counts != magnet.present_counts() {
     warnings.push(:few_points(points, pockets))
   }
 
   warnings
+}
+
+// The worst misfit is over 1 ppm, and over a tenth of the spread that's predicted over the sphere.
+spec fn has_poor_fit(plan: Plan) -> Bool {
+  fit = plan.magnet.fit else return false
+  worst = worst_misfit(plan.magnet, fit).size
+  plan.magnet.ppm(worst) > 1.0 and 10 * worst > spread(plan.field)
 }
 
 spec fn has_too_few_points(plan: Plan) -> Bool {
