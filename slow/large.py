@@ -15,3 +15,8 @@ with tempfile.TemporaryDirectory() as folder:
     os.chdir(folder)
     magnet = Magnet(trays=48, slots=30, rings=48, most_plates=5)
     assert magnet.shim(iron=0, rework=0) < 2
+
+    # The same with the largest fit, of 441 terms.
+    magnet = Magnet(trays=48, slots=30, rings=48)
+    assert magnet.shim(iron=0, rework=0, degree=20) < 2
+    print(f"With the fit, it took {magnet.last_seconds:.0f} s, and left {magnet.true_spread():.2f} ppm.")

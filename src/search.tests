@@ -1,4 +1,5 @@
 import vectors
+import ./harmonics { Harmonics }
 import ./plan { predict, spread }
 import ./plate { Plate }
 import ./relaxation { lower_bound }
@@ -228,4 +229,49 @@ test "any magnet that's accepted gets a plan, and that can be printed" (
   expect printed.starts_with(if points < usable { "{warning}Change" } else { "Change" })
     or printed.starts_with("Leave the trays alone")
   expect not printed.contains("NaN") and not printed.contains("inf")
+}
+
+test "with a fit, every change pays for itself over the sphere" (
+  seed: Int,
+  pockets: Dozen,
+  volume: Exponent,
+  rework: Exponent?,
+) {
+  magnet =
+    scattered(seed, pockets, 30, 10.0.powi(volume)).with_fit(Harmonics { degree: 2, order: 1 })
+  prices = Prices { iron: 1.0, rework: rework.map(exponent => 10.0.powi(exponent - 2)) else 0.0 }
+  expect_each_change_pays(find_plan(magnet, prices), prices)
+}
+
+// The readings are anywhere in range and at any scale, and the pocket may all but touch the sphere.
+test "any fit that's accepted gets a plan, and that can be printed" (
+  fields: [Tesla; 4],
+  heights: [i8; 4],
+  scale: Exponent,
+  gap: Exponent,
+  plates: Count,
+  plate: Plate,
+  prices: Prices,
+) {
+  mm = 1e30.powi(max(scale, 0))
+  readings = List.filled_by(4, at => Reading {
+    position: vectors.vec3(mm, 0.0, mm * F64(heights[at])),
+    field: fields[at],
+    line: at + 2,
+  })
+
+  radius = readings.map(one => one.position.length()).max() else panic("there are four")
+  near = pocket("A", "1", 0.0, 0.0, radius * (1.0 + 1000.0.powi(gap)))
+  plain = Magnet(
+    readings,
+    [Pocket { ..near, capacity: max(plates, 3), plates }],
+    plate,
+  ) catch :too_strong | :too_heavy {
+    return
+  }
+
+  fitted = plain.with_fit(Harmonics { degree: 1, order: 0 }) catch _ { return }
+  printed = report(find_plan(fitted, prices))
+  expect printed.contains("Field over the sphere")
+  expect not printed.contains("NaN") and not printed.contains("Infinity")
 }

@@ -8,7 +8,10 @@ import random
 import re
 import statistics
 import subprocess
+import time
 from fractions import Fraction
+
+import fitted
 
 MU0 = 4e-7 * math.pi
 IRON_KG_PER_M3 = 7870
@@ -51,14 +54,15 @@ def counted(number, noun):
 class Magnet:
     """A 1.5 T magnet with steel around it, and up to `most_plates` in each pocket."""
 
-    def __init__(self, trays, slots, rings, most_plates=0, steel=1.0, seed=1):
+    def __init__(self, trays, slots, rings, most_plates=0, steel=1.0, seed=1, angles=None):
         rng = random.Random(seed)
         self.plate_mm3, self.saturation, self.has_gradients = 200, None, True
+        angles = angles or rings
         polars = [math.pi * (ring + 0.5) / rings for ring in range(rings)]
         self.points = [
-            on_ring(0.225 * math.sin(polar), math.tau * turn / rings, 0.225 * math.cos(polar))
+            on_ring(0.225 * math.sin(polar), math.tau * turn / angles, 0.225 * math.cos(polar))
             for polar in polars
-            for turn in range(rings)
+            for turn in range(angles)
         ]
         self.pockets = {
             (tray + 1, slot + 1): on_ring(0.36, math.tau * tray / trays, 1.1 * slot / (slots - 1) - 0.55)
@@ -73,11 +77,41 @@ class Magnet:
             (rng.uniform(-60, 60), on_ring(0.55, rng.uniform(0, math.tau), rng.uniform(-0.6, 0.6)))
             for _ in range(12)
         ]
-        self.field = [
-            1.5 + steel * sum(dipole(*source, point) for source in beams + flaws) + rng.gauss(0, 1.5e-7)
-            for point in self.points
-        ]
-        self.field = [round(value, 9) for value in self.field]
+        self.steel, self.sources, self.first_plates = steel, beams + flaws, dict(self.plates)
+        self.field = [round(self.true_field(point) + rng.gauss(0, 1.5e-7), 9) for point in self.points]
+
+        # While a plan with a fit is followed, `field` goes on with the estimates at these points.
+        self.sphere = []
+
+    def plates_field(self, plates, point):
+        return sum(dipole(n * self.moment(), self.pockets[key], point) for key, n in plates.items() if n)
+
+    def true_field(self, point):
+        added = {key: plates - self.first_plates[key] for key, plates in self.plates.items()}
+        steel = self.steel * sum(dipole(*source, point) for source in self.sources)
+        return 1.5 + steel + self.plates_field(added, point)
+
+    def true_spread(self):
+        """In ppm, over points that neither the probe nor the program has used."""
+        field = [self.true_field(point) for point in fitted.sphere(0.225, count=2500)]
+        return in_ppm(spread(field), field)
+
+    def estimate(self, degree, order):
+        """Adds the sphere to `field`. Returns the misfits in ppm, or None if there can be no fit."""
+        sphere = fitted.sphere(max(math.hypot(*point) for point in self.points))
+        of_plates = [self.plates_field(self.plates, point) for point in self.points + sphere]
+        bare = [value - plates for value, plates in zip(self.field, of_plates)]
+        fit = fitted.fit(degree, order, self.points, bare, sphere)
+        if fit is None:
+            return None
+
+        estimates = [value + plates for value, plates in zip(fit, of_plates)]
+        misfits = [self.ppm(abs(a - b), self.field) for a, b in zip(self.field, estimates)]
+        self.sphere, self.field = sphere, self.field + estimates[len(self.points) :]
+        return misfits
+
+    def ppm(self, tesla, field_before):
+        return in_ppm(tesla, field_before[: len(self.points)])
 
     def jumble(self, seed):
         """Lists the pockets in any order, and leaves little or no room in them."""
@@ -117,7 +151,8 @@ class Magnet:
 
     def field_after(self, key, change):
         moment, source = change * self.moment(), self.pockets[key]
-        return [value + dipole(moment, source, point) for value, point in zip(self.field, self.points)]
+        points = self.points + self.sphere
+        return [value + dipole(moment, source, point) for value, point in zip(self.field, points)]
 
     def follow(self, sections):
         """Does as each tray's lines say. Returns the change to each pocket that it opened."""
@@ -142,7 +177,7 @@ class Magnet:
         return changes
 
     def expected_warnings(self, field_before, changes):
-        fields = [Fraction(str(value)) for value in field_before]
+        fields = [Fraction(str(value)) for value in field_before[: len(self.points)]]
         tenth, ten_ppm = len(fields) // 10, statistics.mean(fields) / 100_000
         low, *_, high = sorted(fields)[tenth : len(fields) - tenth]
         margin = max(3 * (high - low), ten_ppm)
@@ -153,7 +188,7 @@ class Magnet:
         ]
 
         points, pockets = len(set(self.points)), sum(room > 0 for room in self.capacities.values())
-        if changes and points < pockets:
+        if changes and points < pockets and not self.sphere:
             risk = "The field between the points may get worse."
             warnings.append(f"Warning: fewer points ({points}) than pockets ({pockets}). {risk}")
         return warnings
@@ -168,14 +203,25 @@ class Magnet:
         removed = sum(-change for change in changes.values() if change < 0)
         assert summary == f"Change {places}. Plates to add: {added}, to remove: {removed}.", summary
 
-    def check_evenness(self, table, field_before):
+    def check_evenness(self, table, title, count, field_before):
         heading, peak, rms, mean = (re.split(r"  +", line.strip()) for line in table.splitlines())
-        assert heading == [f"Field at {len(self.points)} readings", "now", "predicted"], table
+        assert heading == [title, "now", "predicted"], table
         assert (peak[0], rms[0], mean[0]) == ("peak to peak (ppm)", "rms (ppm)", "mean (T)"), table
-        for column, field in enumerate([field_before, self.field], 1):
-            assert_printed(peak[column], in_ppm(spread(field), field_before), 2)
-            assert_printed(rms[column], in_ppm(statistics.pstdev(field), field_before), 2)
+        for column, field in enumerate([field_before[:count], self.field[:count]], 1):
+            assert_printed(peak[column], self.ppm(spread(field), field_before), 2)
+            assert_printed(rms[column], self.ppm(statistics.pstdev(field), field_before), 2)
             assert_printed(mean[column], statistics.fmean(field), 7)
+
+    def check_fit(self, section, terms, misfits, field_before):
+        """Checks the sphere's table and the line under it. Returns the warnings that they call for."""
+        table, summary = section.rsplit("\n", 1)
+        self.check_evenness(table, "Field over the sphere", len(self.field), field_before)
+
+        worst = max(misfits)
+        line = [f"{misfit:.2f}" for misfit in misfits].index(f"{worst:.2f}") + 2
+        assert summary == f"Fit of {terms} terms: worst misfit {worst:.2f} ppm, on line {line}.", summary
+        is_poor = worst > max(1, self.ppm(spread(self.field), field_before) / 10)
+        return [f"Warning: the fit is poor. Check line {line}, or raise --degree or --order."] * is_poor
 
     def check_pulls(self, table, plates_before):
         title, heading, *rows = table.splitlines()
@@ -195,36 +241,56 @@ class Magnet:
         prices = {key: rework + iron * self.kilograms(max(change, 0)) for key, change in changes.items()}
         for key, change in changes.items():
             gain = spread(self.field_after(key, -change)) - spread(self.field)
-            assert in_ppm(gain, field_before) > prices[key] - slack, (key, gain, prices[key])
+            assert self.ppm(gain, field_before) > prices[key] - slack, (key, gain, prices[key])
 
         gain = spread(field_before) - spread(self.field)
-        assert in_ppm(gain, field_before) > sum(prices.values()) - slack
+        assert self.ppm(gain, field_before) > sum(prices.values()) - slack
         return sum(prices.values())
 
-    def shim(self, iron=None, rework=None):
+    def shim(self, iron=None, rework=None, degree=None, order=None):
         """Runs the program, follows its plan and checks every line.
 
-        Returns the new spread in ppm, and leaves the price of the changes in `last_price`.
+        Returns the new spread in ppm, and leaves the price of the changes in `last_price`. If the
+        readings can't support the fit, it checks the refusal and returns None.
         """
         self.save()
         command = [os.environ["PROGRAM"], "readings.csv", "pockets.csv", f"--plate-volume={self.plate_mm3}"]
         options = {"saturation": self.saturation, "iron-price": iron, "rework-price": rework}
+        options |= {"degree": degree, "order": order}
         command += [f"--{name}={value}" for name, value in options.items() if value is not None]
-        plan = subprocess.check_output(command, text=True)
+        started = time.monotonic()
+        outcome = subprocess.run(command, text=True, capture_output=True)
+        self.last_seconds = time.monotonic() - started
+
+        harmonics = degree and (degree, degree if order is None else order)
+        misfits = self.estimate(*harmonics) if harmonics else []
+        if misfits is None:
+            assert (outcome.returncode, outcome.stdout) == (1, ""), outcome
+            assert "lower --degree or --order, or read more points" in outcome.stderr, outcome
+            return None
+
+        assert outcome.returncode == 0, outcome
+        plan = outcome.stdout
         parts = plan.split("\n\n")
         warnings = parts.pop(0).splitlines() if plan.startswith("Warning") else []
+        over_sphere = parts.pop(-2) if harmonics else None
         summary, *sections, evenness, pulls = parts
 
         field_before, plates_before = self.field, dict(self.plates)
         changes = self.follow(sections)
         assert not changes or spread(self.field) < spread(field_before)
-        assert warnings == self.expected_warnings(field_before, changes), warnings
+        expected = self.expected_warnings(field_before, changes)
+        if harmonics:
+            expected += self.check_fit(over_sphere, len(fitted.terms(*harmonics)), misfits, field_before)
+        assert warnings == expected, warnings
         self.check_summary(summary, changes)
-        self.check_evenness(evenness, field_before)
+        count = len(self.points)
+        self.check_evenness(evenness, f"Field at {count} readings", count, field_before)
         self.check_pulls(pulls, plates_before)
         prices = (1 if iron is None else iron, 0.01 if rework is None else rework)
         self.last_price = self.check_prices(changes, field_before, *prices)
 
-        now, predicted = (in_ppm(spread(field), field_before) for field in (field_before, self.field))
-        print(f"{len(self.points)} readings, {len(self.pockets)} pockets: {now:.2f} -> {predicted:.2f} ppm")
+        now, predicted = (self.ppm(spread(field), field_before) for field in (field_before, self.field))
+        print(f"{count} readings, {len(self.pockets)} pockets: {now:.2f} -> {predicted:.2f} ppm")
+        self.sphere, self.field = [], self.field[:count]
         return predicted
