@@ -10,9 +10,9 @@ pub type Order = Int where 0 <= it <= 20, "must be a whole number from 0 to the 
 pub data Harmonics { degree: Degree, order: Order } where order <= degree
 
 pub fn Harmonics.term_count(self) -> Size {
-  claim result == range_list(0, @degree + 1).sum(n => 1 + 2 * min(n, @order))
-
-  (@order + 1) * (@order + 1) + (@degree - @order) * (2 * @order + 1)
+  var count = 0
+  for n in 0..=@degree { count += 1 + 2 * min(n, @order) }
+  count
 }
 
 // Each term's value, by m, then by n, and with the cosine before the sine. They're worked out as

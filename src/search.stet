@@ -33,6 +33,7 @@ pub fn find_plan(magnet: Magnet, prices: Prices) -> Plan {
 
   best = candidates.min_by(counts => prices.total(magnet, counts))
     else panic("there's always a first candidate")
+  prove prices.each_change_pays(magnet, best)
   present = magnet.present_counts()
   is_worthwhile = prices.total(magnet, best) < prices.total(magnet, present)
   Plan(magnet, if is_worthwhile { best } else { present })
