@@ -46,12 +46,56 @@ each pocket, from the magnet's maker. Without it, the pull is the most for each 
 | `--rework-price` | The ppm that opening a pocket has to gain | 0.01 |
 | `--nominal-field` | The magnet's field, in tesla, to check the readings by | none |
 | `--sphere-diameter` | The size of the sphere of readings, in mm, to check their positions by | none |
+| `--degree` | The highest degree of a fit that shims the whole sphere, from 1 to 20 | no fit |
+| `--order` | The fit's highest order, from 0 to its degree | the degree |
 
 With `--rework-price 1`, the example changes only 6 pockets, and reaches 11.95 ppm. For another
 pass, put the new counts in the pockets file and take new readings.
 
 It exits with 0 for a plan, even one that leaves the trays alone, with 2 for a bad command line and
 with 1 for any other failure.
+
+## Shimming the whole sphere
+Without `--degree`, only the points that were read are evened, and the field between them can stay
+poor. On a simulated scanner with 576 pockets and a map of 13 planes by 12 angles, the plan predicts
+1.1 ppm and leaves 41 over the sphere. With `--degree 12 --order 5`, it predicts 2.0 and leaves 4.0.
+
+**Choose a degree below the number of planes, and an order below half the angles.** The order is the
+degree unless you give it, which is too high for most maps. **A fit can't see detail finer than the
+map,** so the true field can be worse than predicted even when the misfit is small.
+
+The field of the plates that are in the magnet is taken from each reading, and what's left is fitted
+with solid harmonics by least squares. Every reading counts equally, strays included. The fit plus
+those plates' field is the estimate, which is made at 1,000 points on the sphere through the
+furthest reading, whatever `--sphere-diameter` says.
+
+The spread is then that of the readings and estimates together. It's what is minimized, what the
+prices are held against, and what decides whether the trays are left alone, so the readings' own
+spread may rise. The report has a second table for it, still in ppm of the readings' mean. For that
+scanner:
+
+    Field over the sphere        now  predicted
+      peak to peak (ppm)      156.85       1.95
+      rms (ppm)                43.80       0.44
+      mean (T)             1.4996478  1.4995629
+    Fit of 113 terms: worst misfit 0.73 ppm, on line 96.
+
+A reading's misfit is its distance from the estimate at its position. The line is the first whose
+misfit prints the same as the worst.
+
+**A fit that the readings can't support is refused.** They need more different positions than it has
+terms, and it has to be unique and magnify noise at most tenfold: each estimate is a weighted sum of
+the fitted values, whose weights' squares may add up to 100. Lower `--degree` or `--order`, or read
+more points. An estimate outside 0.001 to 50 T is refused as a mistake of units, and so are pockets
+that when full would move one by over 1,000 T.
+
+**A poor fit gets a warning,** after any others and even if the trays are left alone. It's poor if
+the worst misfit is over 1 ppm, and also over a tenth of the predicted spread over the sphere.
+
+    Warning: the fit is poor. Check line 81, or raise --degree or --order.
+
+Wrong counts in the pockets file can spoil a fit too. The files in examples/ get this warning, since
+their simulated readings don't show the plates that are listed.
 
 ## Doubtful input
 These checks can't catch everything, so each is given with its limit.
@@ -78,9 +122,10 @@ the band's width, and by more than 10 ppm.
 A small slip in a reading isn't noticed. Nor is any slip among fewer than 20 readings, or one that's
 shared by more than a tenth of them.
 
-**Too few points get a warning,** if the plan changes something. The prediction is only for the
-points that were read, and it can look excellent while the field between them gets worse. So the
-different positions that were read are counted against the pockets whose capacity is above 0.
+**Too few points get a warning,** if there's no fit and the plan changes something. The prediction
+is then only for the points that were read, and it can look excellent while the field between them
+gets worse. So the different positions that were read are counted against the pockets whose capacity
+is above 0.
 
     Warning: fewer points (64) than pockets (576). The field between the points may get worse.
 
@@ -93,7 +138,8 @@ Each plate is a saturated point dipole along z. The command minimizes the peak-t
 the two prices by linear programming. It rounds one pocket at a time, solving again so that the
 others make up for it. Then it gives each pocket its best count in turn, and tries moving plates in
 pairs. The plan is the best that it found, which may not be the best there is. 576 readings and 576
-pockets take about 2 seconds, and 2,304 readings and 1,440 pockets about half a minute.
+pockets take about 2 seconds, and 2,304 readings and 1,440 pockets about half a minute. With a
+fit, the map of 13 by 12 takes about 7 seconds, and that largest magnet at degree 20 about a minute.
 
 The pull is along the bore, on a seated tray. It depends on the field's gradient at the pockets,
 which readings on a sphere can't give. A tray on its way in or out passes through other gradients,
@@ -107,17 +153,22 @@ Nothing has been tried on a real magnet.
 | Each decoded row becomes one reading or pocket, with that row's values. No two trays, or pockets in a tray, have names that look the same. No two pockets have the same position. All pockets have a gradient or none does. | Splitting the CSV into rows, decoding the cells, working out how a name looks, and that good files are accepted |
 | The plan that's reported is for the two files, the plate and the prices on the command line. Its magnet has every reading and pocket, in order. A refused file gives no plan, and the exit code is 0 only if the report was written. | Refusing mistakes of units, other than those below and a pocket inside the sphere |
 | There's no plan unless every reading is near the stated field, or at most 12 T if none is stated, and the furthest is near the stated sphere. That check refuses nothing else. | That "near" is within 10%, and the words of the refusals |
+| There's a fit just when `--degree` is given, with the degree and order that were asked for. There's then no plan unless the readings have more different positions than it has terms. | The harmonics, counting them, the least squares, taking the plates' field from the readings, and that a supported fit is accepted |
+| With a fit, the field has 1,000 more points. The estimate at each is the fit plus the present plates' effects there. | Where those points are, adding the two and rounding the sum, and refusing estimates for their units |
 | Every pocket ends up with a whole number of plates within its capacity, whatever the solver answers. | That the solver finishes with an answer |
 | No instruction removes a plate that isn't there or adds one that won't fit, and the instructions lead to exactly the plan's counts. | |
 | The plan is sorted into trays with each tray once, and each changed pocket once, in its own tray. The cells of a pocket's line give its name and its instruction. | Putting those lines and headings together as text, and the summary line |
-| The predicted field is the readings plus the effects of the whole plates. Each effect comes from its own pocket and reading, rounded to a femtotesla. | The formula for one plate's effect, and the printed ppm, rms and mean |
+| The predicted field is the readings, and any estimates, plus the effects of the whole plates. Each effect comes from its own pocket and point, rounded to a femtotesla. | The formula for one plate's effect, and the printed ppm, rms and mean |
 | A tray's plates and pull take in all of its pockets, and the pull after is that of the plan's counts. | The formula for one plate's pull, adding up the forces, the iron's weight, and printing the table |
-| The trays are left alone unless the predicted spread is less than the present one. | That a plan which helps is found |
-| The report begins with its warnings. Every stray reading has one. The last is of too few points, with both counts, just when there are too few and the plan changes something. | Numbering the lines, taking a reading's digits as a whole number, the order and words of the warnings, and that no other reading gets one |
+| The trays are left alone unless the predicted spread is less than the present one. With a fit, both are of the readings and estimates together. | That a plan which helps is found |
+| The report begins with its warnings. Every stray reading has one. The last is of too few points, with both counts, just when there's no fit, there are too few and the plan changes something. | Numbering the lines, taking a reading's digits as a whole number, the order and words of the warnings, and that no other reading gets one |
+| The last warning is of a poor fit just when the worst misfit is past both limits. That's the largest misfit, and its line is the first that prints the same. | Working out each misfit and its ppm, and printing the sphere's table and the line under it |
 
 Checked on every run: each pocket's change gains more than its price, and so does the whole plan.
 The search leaves out what fails that check, and it's proved that no plan gets past it. Working out
-a gain and a price is only tested.
+a gain and a price is only tested. A fit's noise is checked on every run too, at each of the 1,000
+points, and no plan gets past that check either. Working out the weights is only tested, and so is
+that this check also refuses a fit that isn't unique.
 
 How good the plans are is only tested:
 - On drawn magnets, no change to a single pocket beats the plan, made instead of it or on top of it.
@@ -132,5 +183,6 @@ How good the plans are is only tested:
   `--rework-price`, so it's worth trying a few.
 
 The scripts in test/ need Python 3. They follow the printed plans on a separately written
-simulation, and check every figure and warning, with and without gradients. slow/large.py does so for the largest
-magnet, and is run by hand.
+simulation, and check every figure and warning, with and without gradients. test/sphere.py does so
+with a separately written fit, and measures the true field between the probes. slow/large.py checks
+the largest magnet, with and without a fit, and is run by hand.
