@@ -77,3 +77,9 @@ test "the weights' squares may add up to 100, and no more" {
   expect fit_at(on_limit.map(position => position.scale(scale)), 1, 0) succeeds
   expect fit_at(past_limit.map(position => position.scale(scale)), 1, 0) fails :noisy
 }
+
+// That's why the check of noise also refuses every fit that isn't unique.
+test "the sphere's own points settle even the largest fit" {
+  set_time_limit(120s)
+  expect fit_at(List.filled_by(1000, k => spiral_point(k)), 20, 20) succeeds
+}
