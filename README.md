@@ -154,7 +154,7 @@ Nothing has been tried on a real magnet.
 | The plan that's reported is for the two files, the plate and the prices on the command line. Its magnet has every reading and pocket, in order. A refused file gives no plan, and the exit code is 0 only if the report was written. | Refusing mistakes of units, other than those below and a pocket inside the sphere |
 | There's no plan unless every reading is near the stated field, or at most 12 T if none is stated, and the furthest is near the stated sphere. That check refuses nothing else. | That "near" is within 10%, and the words of the refusals |
 | There's a fit just when `--degree` is given, with the degree and order that were asked for. There's then no plan unless the readings have more different positions than it has terms. | The harmonics, counting them, the least squares, taking the plates' field from the readings, and that a supported fit is accepted |
-| With a fit, the field has 1,000 more points. The estimate at each is the fit plus the present plates' effects there. | Where those points are, adding the two and rounding the sum, and refusing estimates for their units |
+| With a fit, the field has 1,000 more points. Each estimate comes from the fit at its own point, and from the effects there of all the present plates. | Where those points are, adding those two and rounding the sum, and refusing estimates for their units |
 | Every pocket ends up with a whole number of plates within its capacity, whatever the solver answers. | That the solver finishes with an answer |
 | No instruction removes a plate that isn't there or adds one that won't fit, and the instructions lead to exactly the plan's counts. | |
 | The plan is sorted into trays with each tray once, and each changed pocket once, in its own tray. The cells of a pocket's line give its name and its instruction. | Putting those lines and headings together as text, and the summary line |
