@@ -1,3 +1,4 @@
+import math
 import vectors
 import ./harmonics { Harmonics }
 import ./plan { predict, spread }
@@ -231,14 +232,27 @@ test "any magnet that's accepted gets a plan, and that can be printed" (
   expect not printed.contains("NaN") and not printed.contains("inf")
 }
 
+// In tesla, anywhere on the sphere of a scattered magnet.
+fn most_plates_field(magnet: Magnet) -> F64 {
+  math.sum_of(magnet.pockets, one => {
+    F64(one.plates) * magnet.plate.field_at(vectors.vec3(0.0, 0.0, one.position.length() - 200.0))
+  })
+}
+
 test "with a fit, every change pays for itself over the sphere" (
   seed: Int,
   pockets: Dozen,
   volume: Exponent,
   rework: Exponent?,
 ) {
-  magnet =
-    scattered(seed, pockets, 30, 10.0.powi(volume)).with_fit(Harmonics { degree: 2, order: 1 })
+  plain = scattered(seed, pockets, 30, 10.0.powi(volume))
+  magnet = plain.with_fit(Harmonics { degree: 2, order: 1 }) catch :wild_estimate {
+    // The drawn readings don't show the drawn plates. With 30 of them, a supported fit turns the
+    // plates' field into at most 1 + 10√30 times as much, so it takes this to use up 1.5 T.
+    expect most_plates_field(plain) > 0.026
+    return
+  }
+
   prices = Prices { iron: 1.0, rework: rework.map(exponent => 10.0.powi(exponent - 2)) else 0.0 }
   expect_each_change_pays(find_plan(magnet, prices), prices)
 }
