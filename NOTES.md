@@ -1,7 +1,12 @@
 # Notes
 
 ## Open questions
-None.
+- Should a tray that's over `--max-pull` be brought within it even if the field gets no more even?
+  The ticket says that such a tray is brought within the limit, and that the limit comes before the
+  prices. It doesn't mention rule 4, or SPEC.md's "If no change found beats the present field, the
+  trays are left alone", so those still hold. If no counts are found that both keep the limit and
+  lower the spread, the trays are left alone, with exit 0 and the warning for each tray that's over.
+  That's likeliest on a magnet that has just been shimmed without the limit.
 
 ## Rules that must always hold
 1. Every pocket ends up with a whole number of plates, from none up to its capacity.
@@ -16,12 +21,18 @@ None.
 7. A warning never changes the plan, its figures or the exit code.
 8. I never get a plan without every warning that applies to it.
 9. I never get a plan from a fit that the readings can't support.
+10. I'm never told to make changes that leave any tray over my limit.
+11. A limit that the plan would keep anyway doesn't change the plan.
 
 ## Other rules
 - Rework is counted in pockets opened, and not in trays drawn out.
 - A change isn't made unless it evens the field by more than its price. That holds for the plan as
   a whole, and for each pocket, given the plan's other changes. With a fit, the field is that of the
-  readings and the 1,000 estimates together.
+  readings and the 1,000 estimates together. A pull limit makes the next two exceptions.
+- A pocket's change needn't earn its price if its tray would be over the limit without it.
+- If a tray is over the limit now, the plan as a whole needn't earn its price. Nor need a change
+  without which the spread wouldn't fall, since rule 4 would then leave that tray as it is.
+- A pull that's just equal to the limit is within it. Nothing is allowed for rounding.
 - Only added iron has a price. Taking iron out earns nothing by itself.
 - All ppm, in both columns and both tables, are relative to the mean of the readings. The plan
   doesn't try to keep that mean, and prints the new one.
