@@ -2,12 +2,15 @@
 // rules hold whatever counts the search proposes.
 
 import ./magnet { Magnet }
+import ./plate { Positive }
+import ./pull { is_within }
 import ./survey { Pocket }
 
 pub type Plan {
   pub readonly magnet: read Magnet,
-  pub readonly counts: List<Int>,  // The plates in each pocket afterward.
-  pub readonly field: List<Int>,   // The field at each point afterward.
+  pub readonly counts: List<Int>,    // The plates in each pocket afterward.
+  pub readonly field: List<Int>,     // The field at each point afterward.
+  pub readonly max_pull: Positive?,  // The limit on each tray, in newtons.
 }
   // Every pocket holds a whole number of plates within its capacity.
   claim fits(@magnet, @counts)
@@ -18,6 +21,9 @@ pub type Plan {
 
   // The trays are left alone unless the field gets more even.
   claim changes_nothing(@magnet, @counts) or is_more_even(@field, @magnet.present_field)
+
+  // No changes leave a tray over the limit, even a tray that they don't touch.
+  claim changes_nothing(@magnet, @counts) or is_within(@magnet, @counts, @max_pull)
 
 pub spec fn fits(magnet: Magnet, counts: [Int]) -> Bool {
   counts.size == magnet.pockets.size
@@ -82,23 +88,25 @@ fn predict_one(magnet: Magnet, counts: [Int], point: Size) -> Int {
   value
 }
 
-// Adopts the proposed counts if they beat the present field, and otherwise changes nothing.
-pub fn Plan.new(magnet: Magnet, proposed: [Int]) -> Plan {
+// Adopts the proposed counts if they beat the present field and keep the limit, and otherwise
+// changes nothing.
+pub fn Plan.new(magnet: Magnet, proposed: [Int], max_pull: Positive? = none) -> Plan {
   proved require fits(magnet, proposed)
-  claim identical(result.magnet, magnet)
-  claim if is_more_even(predict(magnet, proposed), magnet.present_field) {
+  claim identical(result.magnet, magnet) and identical(result.max_pull, max_pull)
+  claim if is_more_even(predict(magnet, proposed), magnet.present_field)
+      and is_within(magnet, proposed, max_pull) {
     result.counts == proposed
   } else {
     changes_nothing(magnet, result.counts)
   }
 
   field = predict(magnet, proposed)
-  if spread(field) < spread(magnet.present_field) {
-    return Plan { magnet, counts: proposed, field }
+  if spread(field) < spread(magnet.present_field) and is_within(magnet, proposed, max_pull) {
+    return Plan { magnet, counts: proposed, field, max_pull }
   }
 
   present = magnet.present_counts()
-  Plan { magnet, counts: present, field: predict(magnet, present) }
+  Plan { magnet, counts: present, field: predict(magnet, present), max_pull }
 }
 
 pub type Instruction = leave | add(Int) | remove(Int)

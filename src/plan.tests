@@ -1,4 +1,4 @@
-import ./samples { pocket, reading, seesaw, unit_plate }
+import ./samples { pocket, pulled, reading, seesaw, unit_plate }
 
 expect spread([3, -2, 7, 7]) == 9
 
@@ -17,4 +17,15 @@ test "counts that spoil the field, or only tie with it, leave the trays alone" {
   expect plan.counts == [1, 3]
   expect plan.field == magnet.present_field
   expect plan.instruction(each(0, 1)) == :leave
+}
+
+test "counts that leave a tray over the limit aren't adopted, even if they don't touch it" {
+  magnet = pulled(seesaw(4.0, right_plates: 1, left_plates: 3), [1.0, -1.0])
+  expect Plan(magnet, [2, 2], 2.5).counts == [2, 2]
+  expect Plan(magnet, each([3, 2], [2, 3]), 2.5).counts == [1, 3]
+}
+
+test "counts that keep the limit aren't adopted unless they even the field" {
+  magnet = pulled(seesaw(0.0, right_plates: 1, left_plates: 3), [1.0, -1.0])
+  expect Plan(magnet, each([1, 2], [0, 2]), 2.5).counts == [1, 3]
 }

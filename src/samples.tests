@@ -30,6 +30,23 @@ pub fn seesaw(tilt: F64, right_plates: Int = 0, left_plates: Int = 0) -> Magnet 
   Magnet(readings, pockets, unit_plate) catch e { panic("{e}") }
 }
 
+// The same magnet with a gradient at each pocket, which pulls one plate there by about so many
+// newtons.
+pub fn pulled(magnet: Magnet, newtons: [F64]) -> Magnet {
+  pockets = List.filled_by(magnet.pockets.size, at => {
+    Pocket { ..magnet.pockets[at], gradient: newtons[at] / magnet.plate.pull(1.0) }
+  })
+
+  Magnet(magnet.readings, pockets, magnet.plate) catch e { panic("{e}") }
+}
+
+// A seesaw with both pockets in one tray.
+pub fn one_tray(tilt: F64, right_plates: Int = 0, left_plates: Int = 0) -> Magnet {
+  magnet = seesaw(tilt, right_plates, left_plates)
+  pockets = magnet.pockets.map(one => Pocket { ..one, tray: "both", name: one.tray })
+  Magnet(magnet.readings, pockets, unit_plate) catch e { panic("{e}") }
+}
+
 // A small scanner with 6 trays of 5 pockets and 48 readings. Its field would be perfectly even with
 // the counts that are returned beside it.
 pub fn scanner(seed: Int) -> (Magnet, List<Int>) {

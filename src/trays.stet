@@ -1,8 +1,8 @@
 // Sorts a plan by tray. This decides what's listed and added up, and the report only words it.
 
-import math
 import ./magnet { Magnet }
 import ./plan { Plan }
+import ./pull { net_pull, pockets_of, tray_names }
 
 pub data Tray {
   name: Text,
@@ -26,8 +26,12 @@ pub fn trays_of(plan: Plan) -> List<Tray> {
     lists_its_changes(plan, tray) and counts_its_pockets(plan, tray)
   }
 
-  names = Set.of(plan.magnet.pockets.map(pocket => pocket.tray))
-  names.keys().map(name => tray_named(plan, name))
+  // If there's anything to do, no tray's pull after is over the limit.
+  claim if plan.max_pull is some(newtons) and result.any(tray => not tray.changed.is_empty()) {
+    every tray in result { -newtons <= tray.pull_after <= newtons }
+  }
+
+  tray_names(plan.magnet).map(name => tray_named(plan, name))
 }
 
 // Each of its pockets whose count changes is listed, and no other pocket is.
@@ -43,8 +47,8 @@ spec fn counts_its_pockets(plan: Plan, tray: Tray) -> Bool {
   are_in_order(tray.pockets, magnet)
     and (every at, pocket in magnet.pockets { tray.pockets.has(at) == (pocket.tray == tray.name) })
     and tray.plates == tray.pockets.sum(at => plan.counts[at])
-    and identical(tray.pull_now, net_force(pulls(magnet, tray.pockets, magnet.present_counts())))
-    and identical(tray.pull_after, net_force(pulls(magnet, tray.pockets, plan.counts)))
+    and identical(tray.pull_now, net_pull(magnet, tray.pockets, magnet.present_counts()))
+    and identical(tray.pull_after, net_pull(magnet, tray.pockets, plan.counts))
 }
 
 // They're all pockets of this magnet, and none is there twice.
@@ -58,28 +62,13 @@ fn tray_named(plan: Plan, name: Str) -> Tray {
   claim counts_its_pockets(plan, result)
 
   magnet = plan.magnet
-  all = List.filled_by(magnet.pockets.size, at => Size(at))
-  pockets = all.filter(at => magnet.pockets[at].tray == name)
+  pockets = pockets_of(magnet, name)
   Tray {
     name,
     changed: pockets.filter(at => plan.instruction(at) is not :leave),
     plates: pockets.sum(at => i128(plan.counts[at])),
-    pull_now: net_force(pulls(magnet, pockets, magnet.present_counts())),
-    pull_after: net_force(pulls(magnet, pockets, plan.counts)),
+    pull_now: net_pull(magnet, pockets, magnet.present_counts()),
+    pull_after: net_pull(magnet, pockets, plan.counts),
     pockets,
   }
 }
-
-// The pull on each of these pockets. Where gradients aren't known, this takes the worst case for
-// 1 T/m, in which every plate is pulled the same way.
-fn pulls(magnet: Magnet, pockets: [Size], counts: [Int]) -> List<F64> {
-  claim result.size == pockets.size
-  claim every index, at in pockets {
-    one_plate = magnet.plate.pull(magnet.pockets[at].gradient else 1.0)
-    identical(result[index], F64(counts[at]) * one_plate)
-  }
-
-  pockets.map(at => F64(counts[at]) * magnet.plate.pull(magnet.pockets[at].gradient else 1.0))
-}
-
-fn net_force(forces: [F64]) -> F64 { math.sum(forces) }
