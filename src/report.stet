@@ -33,8 +33,13 @@ fn warning_line(warning: Warning) -> Text {
       + " The field between the points may get worse.\n"
     :poor_fit(line) =>
       "Warning: the fit is poor. Check line {line}, or raise --degree or --order.\n"
+    :over_limit(tray) =>
+      safe_line("Warning: tray {tray} is over the pull limit now. Take care drawing it out.")
   }
 }
+
+// It's a table of one cell, so that a name is made safe to print in the same way everywhere.
+fn safe_line(text: Str) -> Text { unicode.format_table([[text]], [:left]) }
 
 fn changes(plan: Plan, trays: [Tray]) -> Text {
   proved require every tray in trays { lists_its_changes(plan, tray) }
@@ -46,8 +51,7 @@ fn changes(plan: Plan, trays: [Tray]) -> Text {
   }
 
   sections = opened.map(tray => {
-    // The heading is a cell too, so that a name is made safe to print in the same way everywhere.
-    heading = unicode.format_table([["Tray {tray.name}"]], [:left])
+    heading = safe_line("Tray {tray.name}")
     heading + unicode.format_table(instruction_rows(plan, tray), [:left, :left, :right])
   })
 

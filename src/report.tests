@@ -1,6 +1,6 @@
 import ./harmonics { Harmonics }
 import ./plate { Plate }
-import ./samples { pocket, reading, seesaw, unit_plate }
+import ./samples { pocket, pulled, reading, seesaw, unit_plate }
 import ./survey { Reading }
 
 // A unit plate has a moment of 0.01 A m², so it's pulled by 0.01 N for each T/m.
@@ -95,6 +95,35 @@ test "a name can't forge an instruction with a line break" {
   readings = [reading(100.0, 0.0, 0.0, 2.0), reading(-100.0, 0.0, 0.0, -2.0)]
   magnet = Magnet(readings, [pocket(forged, forged, 200.0, 0.0, 0.0)], unit_plate)
   expect not report(Plan(magnet, [4])).contains("\n  pocket 9")
+}
+
+fn over_limit(tray: Str) -> Text {
+  "Warning: tray {tray} is over the pull limit now. Take care drawing it out.\n"
+}
+
+test "trays that are over the limit now are warned of last, in the file's order" {
+  magnet = three_trays()
+  few_points =
+    "Warning: fewer points (2) than pockets (4). The field between the points may get worse.\n"
+  expect report(Plan(magnet, [1, 1, 1, 3], 0.9))
+    .starts_with("{few_points}{over_limit("right")}{over_limit("left")}\nChange 2 pockets")
+  expect report(Plan(magnet, [1, 1, 1, 0], 1.6)) == report(Plan(magnet, [1, 1, 1, 0]))
+}
+
+test "the warning goes by the pull before rounding, even if the trays are left alone" {
+  magnet = three_trays()
+  expect report(Plan(magnet, [1, 3, 1, 0], 1.499)).starts_with("{over_limit("left")}\nLeave the")
+
+  just_enough = -trays_of(Plan(magnet, [1, 3, 1, 0]))[1].pull_now
+  expect report(Plan(magnet, [1, 3, 1, 0], just_enough)).starts_with("Leave the trays alone")
+}
+
+test "a name can't forge an instruction from within a warning" {
+  readings = [reading(100.0, 0.0, 0.0, 2.0), reading(-100.0, 0.0, 0.0, -2.0)]
+  forged = pocket("A\n  pocket 9  remove  9", "1", 200.0, 0.0, 0.0, 2)
+  magnet = pulled(Magnet(readings, [forged], unit_plate), [1.0])
+  printed = report(Plan(magnet, [2], 1.0))
+  expect printed.starts_with("Warning: tray A") and not printed.contains("\n  pocket 9")
 }
 
 // With few names, trays are interleaved and have pockets of the same name.

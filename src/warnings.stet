@@ -1,17 +1,42 @@
-// Reasons to doubt a plan. They're found from the finished plan, so they can't change it.
+// Reasons to doubt a plan or to take care. They're found from the finished plan, so they can't
+// change it.
 
 import ./misfit { worst_misfit }
 import ./plan { Plan, changes_nothing, spread }
 import ./survey { Reading, Tesla, count_points, different_positions }
+import ./trays { trays_of }
 
 // Fewer readings say too little of what's usual.
 const min_readings = 20
 
 type ExactTesla = Decimal(15)
 
-pub type Warning = stray(line: Int) | few_points(points: Int, pockets: Int) | poor_fit(line: Int)
+pub type Warning =
+  | stray(line: Int)
+  | few_points(points: Int, pockets: Int)
+  | poor_fit(line: Int)
+  | over_limit(tray: Text)
 
 pub fn warnings_for(plan: Plan) -> List<Warning> {
+  claim result == doubts(plan) + trays_over_limit(plan).map(tray => Warning.over_limit(tray))
+
+  doubts(plan) + trays_over_limit(plan).map(tray => Warning.over_limit(tray))
+}
+
+// The names of the trays that are pulled too hard now, in the report's order.
+fn trays_over_limit(plan: Plan) -> List<Text> {
+  claim if plan.max_pull is none { result.is_empty() }
+  claim if plan.max_pull is some(newtons) {
+    every tray in trays_of(plan) {
+      result.has(tray.name) == (tray.pull_now > newtons or tray.pull_now < -newtons)
+    }
+  }
+
+  newtons = plan.max_pull else return []
+  trays_of(plan).filter(tray => tray.pull_now.abs() > newtons).map(tray => tray.name)
+}
+
+fn doubts(plan: Plan) -> List<Warning> {
   spec readings = plan.magnet.readings
   claim every reading in readings {
     if is_stray(reading, readings) { result.has(:stray(reading.line)) }
