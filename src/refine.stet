@@ -1,5 +1,6 @@
 // Improves whole counts one or two pockets at a time, for as long as one lowers the total price.
 
+import ./limit { Move }
 import ./magnet { Magnet }
 import ./plan { fits, predict, spread }
 import ./prices { Prices }
@@ -11,9 +12,6 @@ const least_gain = 1e-4
 // Counts that are near a good answer settle in far fewer passes. Others could take very long, if
 // the plates are tiny.
 const max_passes = 100
-
-// Adds plates to a pocket, or removes them if `plates` is negative.
-type Move { pocket: Size, plates: Int }
 
 type Search {
   magnet: read Magnet,
