@@ -2,6 +2,8 @@
 
 import ./magnet { Magnet }
 import ./plan { fits, predict, spread }
+import ./plate { Positive }
+import ./pull { is_tray_within, is_within }
 
 pub type Price = F64 where it >= 0.0 and it.is_finite(), "must be a number, 0 or more"
 
@@ -28,23 +30,33 @@ pub fn Prices.total(self, magnet: Magnet, counts: [Int]) -> F64 {
   total
 }
 
-// Leaving any one of the changed pockets shut would widen the spread by more than its price.
-pub spec fn Prices.each_change_pays(self, magnet: Magnet, counts: [Int]) -> Bool {
+// Leaving any one of the changed pockets shut would widen the spread by more than its price,
+// unless the pull limit needs that change.
+pub spec fn Prices.each_change_pays(
+  self,
+  magnet: Magnet,
+  counts: [Int],
+  max_pull: Positive?,
+) -> Bool {
   every at, count in counts {
     change = count - magnet.pockets[at].plates
-    change == 0 or gain(magnet, predict(magnet, counts), at, change) > @of_change(magnet, change)
+    field = predict(magnet, counts)
+    change == 0
+      or gain(magnet, field, at, change) > @of_change(magnet, change)
+      or (max_pull is some(newtons) and is_needed(magnet, counts, field, at, newtons))
   }
 }
 
 // The first pocket whose change doesn't pay for itself.
-pub fn Prices.first_unpaid(self, magnet: Magnet, counts: [Int]) -> Size? {
+pub fn Prices.first_unpaid(self, magnet: Magnet, counts: [Int], max_pull: Positive?) -> Size? {
   proved require fits(magnet, counts)
-  claim (result is none) == @each_change_pays(magnet, counts)
+  claim (result is none) == @each_change_pays(magnet, counts, max_pull)
 
   field = predict(magnet, counts)
   for at, count in counts {
     change = count - magnet.pockets[at].plates
     if change == 0 or gain(magnet, field, at, change) > @of_change(magnet, change) { continue }
+    if max_pull is some(newtons) and is_needed(magnet, counts, field, at, newtons) { continue }
     return at
   }
 
@@ -53,7 +65,22 @@ pub fn Prices.first_unpaid(self, magnet: Magnet, counts: [Int]) -> Size? {
 
 // How many ppm wider the spread of `field` would be without this change to one pocket.
 fn gain(magnet: Magnet, field: [Int], at: Size, change: Int) -> F64 {
+  magnet.ppm(spread_without(magnet, field, at, change) - spread(field))
+}
+
+fn spread_without(magnet: Magnet, field: [Int], at: Size, change: Int) -> Int {
   effect = magnet.effects[at]
-  without = List.filled_by(field.size, point => field[point] - change * effect[point])
-  magnet.ppm(spread(without) - spread(field))
+  spread(List.filled_by(field.size, point => field[point] - change * effect[point]))
+}
+
+// Without the change to this pocket, its tray would be over the limit. Or the field would be no
+// more even than it is now, so that the trays would be left alone while one of them is over it.
+fn is_needed(magnet: Magnet, counts: [Int], field: [Int], at: Size, max_pull: Positive) -> Bool {
+  pocket = magnet.pockets[at]
+  var without = copy counts
+  without[at] = pocket.plates
+  if not is_tray_within(magnet, pocket.tray, without, max_pull) { return true }
+
+  spread_without(magnet, field, at, counts[at] - pocket.plates) >= spread(magnet.present_field)
+    and not is_within(magnet, magnet.present_counts(), max_pull)
 }

@@ -1,6 +1,8 @@
 // Improves whole counts one or two pockets at a time, for as long as one lowers the total price.
+// With a pull limit, it first brings every tray within that, and then keeps them there.
 
-import ./limit { Move }
+import math
+import ./limit { Limit, Move }
 import ./magnet { Magnet }
 import ./plan { fits, predict, spread }
 import ./prices { Prices }
@@ -16,25 +18,51 @@ const max_passes = 100
 type Search {
   magnet: read Magnet,
   prices: Prices,
+  limit: Limit?,
   counts: List<Int>,
   field: List<Int>,
-  spread: F64 = 0.0,       // in ppm
-  order: List<Size> = [],  // The points, from the extremes inward.
+  spread: F64 = 0.0,              // in ppm
+  order: List<Size> = [],         // The points, from the extremes inward.
+  ceiling: F64 = F64.infinity(),  // No move may leave more spread than this, in ppm.
 }
   claim fits(@magnet, @counts)
 
-pub fn refine(magnet: Magnet, prices: Prices, take counts: List<Int>) -> List<Int> {
+pub fn refine(
+  magnet: Magnet,
+  prices: Prices,
+  take counts: List<Int>,
+  limit: Limit? = none,
+) -> List<Int> {
   proved require fits(magnet, counts)
-  claim fits(magnet, result) and prices.each_change_pays(magnet, result)
+  claim fits(magnet, result) and prices.each_change_pays(magnet, result, limit?.newtons)
 
-  var search = Search { magnet, prices, field: predict(magnet, counts), counts }
+  var search = Search { magnet, prices, limit, field: predict(magnet, counts), counts }
   search.review_field()
+  if limit is some(given) { search.bring_within(given) }
+
   for _ in 0..max_passes {
-    if not (search.try_best_counts() or search.try_pairs() or search.undo_unpaid()) { break }
+    improved = search.try_best_counts() or search.try_pairs() or search.try_balanced()
+    if not (improved or search.undo_unpaid()) { break }
   }
 
   _ = search.undo_unpaid()  // The passes may have run out first.
   search.counts
+}
+
+fn Search.bring_within(edit self, limit: Limit) {
+  for tray in 0..limit.trays.size {
+    while limit.remedy(tray, @counts, moves => @added_total(moves)) is some(moves) {
+      for move in moves {
+        if not @has_room([move]) { panic("a remedy fits its pockets") }
+        @make([move])
+      }
+    }
+  }
+}
+
+fn Search.added_total(self, moves: [Move]) -> F64 {
+  after = List.filled_by(@field.size, point => @field_after(moves, point))
+  @magnet.ppm(spread(after)) - @spread + math.sum_of(moves, move => @added_price(move))
 }
 
 // One plate more, one fewer, and leaving the pocket as it was found, which saves opening it.
@@ -75,9 +103,28 @@ fn Search.best_move(self, at: Size) -> Move {
     if count < pocket.plates { gain >= 0.0 } else { gain > @prices.of_iron(@magnet, 1) }
   })
 
-  opened = Move { pocket: at, plates: best_if_opened - @counts[at] }
+  opened = @as_far_as_allowed(Move { pocket: at, plates: best_if_opened - @counts[at] })
   shut = Move { pocket: at, plates: pocket.plates - @counts[at] }
-  if @total_after(opened) < @total_after(shut) { opened } else { shut }
+  if @total_after(opened) < @total_after(shut) or not @allows(shut) { opened } else { shut }
+}
+
+// The pull and the spread are convex in the count, so the counts that are allowed have no gaps.
+fn Search.as_far_as_allowed(self, move: Move) -> Move {
+  if @allows(move) { return move }
+
+  step = move.plates.sign()
+  size =
+    move.plates.abs().partition_point(size => @allows(Move { ..move, plates: step * (size + 1) }))
+  Move { ..move, plates: step * size }
+}
+
+fn Search.allows(self, move: Move) -> Bool {
+  @limit is none or (@keeps_limit([move]) and @stays_within([move], @ceiling))
+}
+
+fn Search.keeps_limit(self, moves: [Move]) -> Bool {
+  if @limit is not some(limit) { return true }
+  moves.all(move => limit.excess_after(limit.tray_of[move.pocket], @counts, moves) == 0.0)
 }
 
 // The spread after a move, plus what the move adds to the price.
@@ -117,34 +164,69 @@ fn Search.try_pairs(edit self) -> Bool {
   improved
 }
 
-// Makes the moves, which are in different pockets, if they fit and lower the total.
-fn Search.try_moves(edit self, moves: [Move]) -> Bool {
-  proved require every i in 0..moves.size {
-    every j in 0..i { moves[i].pocket != moves[j].pocket }
+// A move that would break the limit can be balanced by as many plates as it takes in another pocket
+// of its tray.
+fn Search.try_balanced(edit self) -> Bool {
+  limit = copy @limit else return false
+  var improved = false
+  for first in @moves() {
+    tray = limit.tray_of[first.pocket]
+    pull = limit.pull(tray, @counts) + limit.added_pull(first)
+    for at in limit.trays[tray] {
+      second = limit.correction(pull, at, @counts)
+      if at != first.pocket and second.plates != 0 and @try_moves([first, second]) {
+        improved = true
+        break
+      }
+    }
   }
+
+  improved
+}
+
+// Makes the moves, which are in different pockets, if they fit, keep the limit and lower the total.
+fn Search.try_moves(edit self, moves: [Move]) -> Bool {
+  proved require are_in_different_pockets(moves)
+
+  if not @has_room(moves) { return false }
 
   var allowed_spread = @spread - least_gain
-  for move in moves {
-    pocket = @magnet.pockets[move.pocket]
-    count = @counts[move.pocket]
-    if not (-count <= move.plates <= pocket.capacity - count) { return false }
-    allowed_spread -= @added_price(move)
+  for move in moves { allowed_spread -= @added_price(move) }
+  if not (@stays_within(moves, min(allowed_spread, @ceiling)) and @keeps_limit(moves)) {
+    return false
   }
 
-  if not @stays_within(moves, allowed_spread) { return false }
+  @make(moves)
+  true
+}
+
+spec fn are_in_different_pockets(moves: [Move]) -> Bool {
+  every i in 0..moves.size {
+    every j in 0..i { moves[i].pocket != moves[j].pocket }
+  }
+}
+
+fn Search.has_room(self, moves: [Move]) -> Bool {
+  moves.all(move => {
+    count = @counts[move.pocket]
+    -count <= move.plates <= @magnet.pockets[move.pocket].capacity - count
+  })
+}
+
+fn Search.make(edit self, moves: [Move]) {
+  proved require are_in_different_pockets(moves) and @has_room(moves)
 
   @field = List.filled_by(@field.size, point => @field_after(moves, point))
   for move in moves { @counts[move.pocket] += move.plates }
   @review_field()
-  true
 }
 
 // Undoes each change that doesn't pay for itself, even if that saves less than `least_gain`.
 fn Search.undo_unpaid(edit self) -> Bool {
-  claim @prices.each_change_pays(@magnet, @counts)
+  claim @prices.each_change_pays(@magnet, @counts, @limit?.newtons)
 
   var undid = false
-  while @prices.first_unpaid(@magnet, @counts) is some(at) {
+  while @prices.first_unpaid(@magnet, @counts, @limit?.newtons) is some(at) {
     @counts[at] = @magnet.pockets[at].plates
     undid = true
   }
@@ -172,6 +254,14 @@ fn Search.field_after(self, moves: [Move], point: Size) -> Int {
 
 fn Search.review_field(edit self) {
   @spread = @magnet.ppm(spread(@field))
+
+  // A tray that's over the limit can only be mended by a plan that evens the field. So once the
+  // counts do that, no saving may undo it.
+  if @limit is some(limit) and limit.is_broken_now {
+    most = @magnet.ppm(spread(@magnet.present_field) - 1)
+    @ceiling = if @spread <= most { most } else { F64.infinity() }
+  }
+
   rising = List.filled_by(@field.size, point => point).sorted_by(point => @field[point])
   @order = List.filled_by(rising.size, at => if at % 2 == 0 {
     rising[at / 2]

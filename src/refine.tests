@@ -1,4 +1,4 @@
-import ./samples { scanner, seesaw }
+import ./samples { one_tray, pulled, scanner, seesaw }
 
 const free = Prices { iron: 0.0, rework: 0.0 }
 
@@ -32,4 +32,28 @@ test "the answer costs no more than the start, and no one plate improves it" {
       expect prices.total(magnet, other) > total - least_gain
     }
   }
+}
+
+test "it stops at the pull limit, and another tray makes up for it" {
+  magnet = pulled(seesaw(4.0, left_plates: 1), [each(1.0, -1.0), 1.0])
+  expect refine(magnet, free, [each(0, 9), 1], Limit(magnet, 2.5)) == [2, 0]
+}
+
+test "one plate is balanced by several that pull the other way" {
+  magnet = pulled(one_tray(9.0), [1.0, -3.0])
+  expect refine(magnet, free, [0, 0], Limit(magnet, 0.5)) == [9, 3]
+}
+
+test "a change that the limit needs is kept at any price, and others aren't" {
+  magnet = pulled(seesaw(-4.0, right_plates: 5), [1.0, 0.1])
+  prices = Prices { iron: 0.0, rework: 100.0 }
+  expect refine(magnet, prices, each([5, 0], [3, 2]), Limit(magnet, 3.5)) == [1, 0]
+}
+
+// Taking two plates from the right tilts the field, and it takes three from the left to gain.
+test "a change is kept at any price if mending a tray would otherwise spoil the field" {
+  magnet = pulled(seesaw(1.0, right_plates: 5, left_plates: 5), [1.0, 0.1])
+  prices = Prices { iron: 0.0, rework: 100.0 }
+  expect refine(magnet, prices, [3, 2], Limit(magnet, 3.5)) == [3, 2]
+  expect refine(magnet, prices, [3, 2], Limit(magnet, 5.5)) == [5, 5]
 }

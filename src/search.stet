@@ -14,7 +14,7 @@ pub fn find_plan(magnet: Magnet, prices: Prices) -> Plan {
   claim if succeeds { identical(result.magnet, magnet) }
 
   // Each change is worth more than its price, and so are all of them together.
-  claim if succeeds { prices.each_change_pays(magnet, result.counts) }
+  claim if succeeds { prices.each_change_pays(magnet, result.counts, none) }
   claim if succeeds {
     changes_nothing(magnet, result.counts)
       or prices.total(magnet, result.counts) < prices.total(magnet, magnet.present_counts())
@@ -33,7 +33,7 @@ pub fn find_plan(magnet: Magnet, prices: Prices) -> Plan {
 
   best = candidates.min_by(counts => prices.total(magnet, counts))
     else panic("there's always a first candidate")
-  prove prices.each_change_pays(magnet, best)
+  prove prices.each_change_pays(magnet, best, none)
   present = magnet.present_counts()
   is_worthwhile = prices.total(magnet, best) < prices.total(magnet, present)
   Plan(magnet, if is_worthwhile { best } else { present })
