@@ -3,8 +3,12 @@
 // Only differences between points matter, so the mean is taken out of the field and of each
 // effect. The spread is then how far the field reaches above 0 plus how far it reaches below, and
 // those are the last two variables. Fields are in units of the present spread.
+//
+// A pull limit adds two constraints for each tray, after those of the field. It may force plates to
+// move however even the field is, so the unit is then at least the effect of any one plate.
 
 import math
+import ./limit { Limit, Move }
 import ./magnet { Magnet }
 import ./plan { fits, spread }
 import ./prices { Prices }
@@ -12,6 +16,9 @@ import ./simplex { Solver, Variable }
 
 // Even free plates cost a little, so that ties go to the smaller change.
 const least_cost = 1e-6
+
+// A pull limit may need plates at any price, but a higher cost would drown the others in rounding.
+const most_cost = 1e5
 
 // A count this close to a whole number is one.
 const whole_tolerance = 1e-6
@@ -21,12 +28,14 @@ type Lever {
   pocket: Size,
   direction: Int,  // 1 to add, or -1 to remove
   room: Int,       // the most plates that it can move
-  strength: F64,   // the spread of one plate's effect, which is that plate in the variable's units
+  reach: Int,      // the spread of one plate's effect, or more if its pull counts for more
+  strength: F64,   // that in the field's units, which is one plate in the variable's units
   cost: F64,
 }
 
 pub type Relaxation {
   magnet: read Magnet,
+  limit: Limit?,
   levers: List<Lever>,
   solver: Solver,
   pub readonly changes: List<F64> = [],  // The best change to each pocket, in plates.
@@ -34,32 +43,83 @@ pub type Relaxation {
 
 // The price of opening a pocket isn't linear, so it's shared among the plates that are expected to
 // move there. Those come from the `earlier` solve's changes, or with none, are all that could move.
-pub fn Relaxation.new(magnet: Magnet, prices: Prices, earlier: List<F64>? = none) -> Relaxation {
+pub fn Relaxation.new(
+  magnet: Magnet,
+  prices: Prices,
+  earlier: List<F64>? = none,
+  limit: Limit? = none,
+) -> Relaxation {
   claim if succeeds { identical(result.magnet, magnet) }
 
-  unit = max(spread(magnet.present_field), 1)
-  levers = useful_levers(magnet, prices, earlier, unit)
+  unit = max(spread(magnet.present_field), if limit is none { 1 } else { largest_reach(magnet) })
+  (shares, pull_bounds) = if limit is some(given) {
+    scaled_pulls(magnet, given)
+  } else {
+    (List.filled(magnet.pockets.size, 0.0), List<F64>())
+  }
+
+  no_pull = List.filled(pull_bounds.size, 0.0)
+  levers = useful_levers(magnet, prices, earlier, unit, shares)
   var variables = levers.map(lever => {
-    effect = magnet.effects[lever.pocket]
-    coefficients = both_ways(effect, lever.direction * spread(effect))
+    var pull = copy no_pull
+    if limit is some(given) {
+      tray = given.tray_of[lever.pocket]
+      pull[2 * tray] = F64(lever.direction) * shares[lever.pocket] / lever.strength
+      pull[2 * tray + 1] = -pull[2 * tray]
+    }
+
+    coefficients = both_ways(magnet.effects[lever.pocket], lever.direction * lever.reach) + pull
     Variable { cost: lever.cost, high: F64(lever.room) * lever.strength, coefficients }
   })
 
   zeros = List.filled(magnet.present_field.size, 0.0)
   minus_ones = List.filled(magnet.present_field.size, -1.0)
-  variables.push(Variable { cost: 1.0, high: F64.infinity(), coefficients: minus_ones + zeros })
-  variables.push(Variable { cost: 1.0, high: F64.infinity(), coefficients: zeros + minus_ones })
+  for side in [minus_ones + zeros, zeros + minus_ones] {
+    variables.push(Variable { cost: 1.0, high: F64.infinity(), coefficients: side + no_pull })
+  }
 
-  solver = Solver(variables, both_ways(magnet.present_field, -unit))
-  var relaxation = Relaxation { magnet, levers, solver }
+  solver = Solver(variables, both_ways(magnet.present_field, -unit) + pull_bounds)
+  var relaxation = Relaxation { magnet, limit, levers, solver }
   relaxation.solve()
   relaxation
 }
 
-fn useful_levers(magnet: Magnet, prices: Prices, earlier: List<F64>?, unit: Int) -> List<Lever> {
+fn largest_reach(magnet: Magnet) -> Int {
+  var largest = 1
+  for at, pocket in magnet.pockets {
+    if pocket.capacity > 0 { largest = max(largest, spread(magnet.effects[at])) }
+  }
+
+  largest
+}
+
+// The pull on one plate in each pocket, and then how far each tray's pull may rise and may fall.
+// Each tray has its own unit, which is the largest of its figures.
+fn scaled_pulls(magnet: Magnet, limit: Limit) -> (List<F64>, List<F64>) {
+  var shares = copy limit.of_plate, bounds = List<F64>()
+  present = magnet.present_counts()
+  for tray, pockets in limit.trays {
+    now = limit.pull(tray, present)
+    var unit = max(limit.newtons, now.abs())
+    for at in pockets { unit = max(unit, limit.of_plate[at].abs()) }
+    for at in pockets { shares[at] /= unit }
+    bounds.extend([limit.newtons / unit - now / unit, limit.newtons / unit + now / unit])
+  }
+
+  (shares, bounds)
+}
+
+fn useful_levers(
+  magnet: Magnet,
+  prices: Prices,
+  earlier: List<F64>?,
+  unit: Int,
+  shares: [F64],
+) -> List<Lever> {
   var levers = List<Lever>()
   for at, pocket in magnet.pockets {
-    reach = spread(magnet.effects[at])
+    of_pull = (shares[at].abs() * F64(unit)).ceil().to_int() else panic("a share is at most 1")
+    reach = max(spread(magnet.effects[at]), of_pull)
     for (direction, room) in [(1, pocket.capacity - pocket.plates), (-1, pocket.plates)] {
       if room == 0 { continue }
 
@@ -70,10 +130,13 @@ fn useful_levers(magnet: Magnet, prices: Prices, earlier: List<F64>?, unit: Int)
       }
 
       price = prices.of_change(magnet, direction * expected) / F64(expected)
-      if price >= magnet.ppm(reach) { continue }  // A plate here can't repay its price.
 
-      cost = price / magnet.ppm(reach) + least_cost
-      levers.push(Lever { pocket: at, direction, room, strength: F64(reach) / F64(unit), cost })
+      // A plate here can't repay its price, and can't be needed for a pull limit.
+      if price >= magnet.ppm(reach) and of_pull == 0 { continue }
+
+      cost = min(price / magnet.ppm(reach), most_cost) + least_cost
+      strength = F64(reach) / F64(unit)
+      levers.push(Lever { pocket: at, direction, room, reach, strength, cost })
     }
   }
 
@@ -103,17 +166,53 @@ pub fn Relaxation.round(edit self) -> List<Int> {
 
   var is_fixed = List.filled(@changes.size, false)
   while @strongest_fraction(is_fixed) is some(pocket) {
-    change = @whole_change(pocket)
-    for at, lever in @levers {
-      if lever.pocket != pocket { continue }
-      @solver.fix(at, F64(max(lever.direction * change, 0)) * lever.strength)
+    is_fixed[pocket] = true
+    if @limit is some(limit) {
+      tray = limit.tray_of[pocket]
+      counts = @nearest_within(limit, tray)
+      for at in copy limit.trays[tray] {
+        if is_fixed[at] { @fix(at, counts[at] - @magnet.pockets[at].plates) }
+      }
+    } else {
+      @fix(pocket, @whole_change(pocket))
     }
 
-    is_fixed[pocket] = true
     @solve()
   }
 
+  @nearest_counts()
+}
+
+fn Relaxation.fix(edit self, pocket: Size, change: Int) {
+  for at, lever in @levers {
+    if lever.pocket != pocket { continue }
+    @solver.fix(at, F64(max(lever.direction * change, 0)) * lever.strength)
+  }
+}
+
+fn Relaxation.nearest_counts(self) -> List<Int> {
+  claim fits(@magnet, result)
+
   List.filled_by(@magnet.pockets.size, at => @magnet.pockets[at].plates + @whole_change(at))
+}
+
+// Whole counts near the fractions that keep one tray within the limit. Its pockets are only ever
+// fixed at such counts, so the linear program always has an answer.
+fn Relaxation.nearest_within(self, limit: Limit, tray: Size) -> List<Int> {
+  var counts = @nearest_counts()
+  while limit.remedy(tray, counts, moves => math.sum_of(moves, move => @strain(counts, move)))
+      is some(moves) {
+    for move in moves { counts[move.pocket] += move.plates }
+  }
+
+  counts
+}
+
+// How much further a move takes a pocket from its fraction, as an effect on the field.
+fn Relaxation.strain(self, counts: [Int], move: Move) -> F64 {
+  at = move.pocket
+  off = F64(counts[at] - @magnet.pockets[at].plates) - @changes[at]
+  ((off + F64(move.plates)).abs() - off.abs()) * F64(spread(@magnet.effects[at]))
 }
 
 fn Relaxation.strongest_fraction(self, is_fixed: [Bool]) -> Size? {

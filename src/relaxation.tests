@@ -1,4 +1,5 @@
-import ./samples { full_scanner, scanner, scattered, seesaw }
+import ./pull { is_within }
+import ./samples { full_scanner, one_tray, pulled, scanner, scattered, seesaw }
 import ./simplex { shadow_prices }
 
 const free = Prices { iron: 0.0, rework: 0.0 }
@@ -176,4 +177,35 @@ test "the bound is below the total of any whole counts" (seed: Int, iron: u8, re
   for counts in [ideal, magnet.present_counts(), relaxation.round()] {
     expect bound <= prices.total(magnet, counts) + 1e-9
   }
+}
+
+test "it stops at the pull limit, and doesn't round past it" {
+  magnet = pulled(seesaw(9.0, left_plates: 2), [each(1.0, -1.0), 1.0])
+  var relaxation = Relaxation(magnet, free, limit: Limit(magnet, 2.9))
+  expect relaxation.changes[0].is_near(2.9, 1e-6) and relaxation.changes[1].is_near(-2.0, 1e-6)
+  expect relaxation.round() == [2, 0]
+}
+
+test "it adds plates that cancel a pull, though they work against the field" {
+  magnet = pulled(one_tray(20.0), [1.0, -4.0])
+  var relaxation = Relaxation(magnet, free, limit: Limit(magnet, 2.5))
+  expect relaxation.round() == [10, 2]
+}
+
+test "it brings a tray within the limit at any price" {
+  magnet = pulled(seesaw(0.0, right_plates: 9), [1.0, 1.0])
+  prices = Prices { iron: 0.0, rework: each(100.0, F64.max_value()) }
+  var relaxation = Relaxation(magnet, prices, limit: Limit(magnet, 3.5))
+  expect relaxation.round() == [3, 0]
+}
+
+test "the rounded counts keep a limit, even one that's finer than a plate" (
+  seed: Int,
+  newtons: [i8; 30],
+  exponent: Exponent,
+) {
+  magnet = pulled(scanner(seed).0, newtons.map(one => F64(one) / 10.0))
+  limit = Limit(magnet, 1.05 * 10.0.powi(exponent))
+  var relaxation = Relaxation(magnet, Prices { iron: 1.0, rework: 0.01 }, limit: limit)
+  expect is_within(magnet, relaxation.round(), limit.newtons)
 }
