@@ -203,6 +203,8 @@ fn mean(field: [Int]) -> F64 { math.sum_of(field, value => F64(value)) / F64(fie
 
 pub fn mean_tesla(field: [Int]) -> F64 { mean(field) / femtoteslas_per_tesla }
 
+pub fn Magnet.has_gradients(self) -> Bool { @pockets.all(pocket => pocket.gradient is not none) }
+
 // The plates that are in each pocket now.
 pub fn Magnet.present_counts(self) -> List<Int> {
   claim result.size == @pockets.size and every at, count in result { count == @pockets[at].plates }

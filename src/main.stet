@@ -32,6 +32,8 @@ data Options {
 
   degree: Degree?,  // shim the whole sphere, by a fit of harmonics up to this degree
   order: Order?,    // the fit's highest order, which is its degree by default
+
+  max_pull: Positive?,  // the most that a seated tray may be pulled, in newtons
 }
   where order is none or degree is not none, "--order needs --degree",
     (order else 0) <= (degree else 0), "--order can't be above --degree"
@@ -46,21 +48,25 @@ Options is cli.Cli {
   nominal_field as "--nominal-field TESLA",
   sphere_diameter as "--sphere-diameter MM",
   degree as "--degree N",
-  order as "--order M"
+  order as "--order M",
+  max_pull as "--max-pull NEWTONS"
 }
 
 fn Options.stated(self) -> Stated { Stated { field: @nominal_field, diameter: @sphere_diameter } }
 
-// Whatever is printed is the report of the plan for the command line's magnet and prices.
+// Whatever is printed is the report of the plan for the command line's magnet, prices and
+// pull limit. That limit is in newtons, so it's only ever held against known gradients.
 claim before io.write_stdout(printed) {
   any cli.read<Options>(_, _, _, _, _) returned options {
     any read_magnet(given) returned magnet {
-      any find_plan(_, prices) returned plan {
+      any find_plan(_, prices, _) returned plan {
         any report(reported) returned text {
           identical(given, options)
             and prices.iron == options.iron_price
             and prices.rework == options.rework_price
             and identical(plan.magnet, magnet)
+            and identical(plan.max_pull, options.max_pull)
+            and (options.max_pull is none or magnet.has_gradients())
             and identical(reported, plan)
             and printed == text.bytes
         }
@@ -142,9 +148,13 @@ fn read_magnet(options: Options) -> Magnet {
 
 fn run(options: Options) {
   magnet = read_magnet(options)
+  if options.max_pull is not none and not magnet.has_gradients() {
+    fail Refusal { message: "{options.pockets}: --max-pull needs each pocket's gradient_t_per_m" }
+  }
+
   prices = Prices { iron: options.iron_price, rework: options.rework_price }
-  plan = find_plan(magnet, prices) catch e {
-    // Leaving the trays alone always meets the constraints, so only rounding errors lead here.
+  plan = find_plan(magnet, prices, options.max_pull) catch e {
+    // Empty trays always meet the constraints, so only rounding errors lead here.
     fail Refusal { message: "the linear program lost accuracy ({e}): try a higher --iron-price" }
   }
 

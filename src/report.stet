@@ -140,7 +140,6 @@ fn rms_ppm(magnet: Magnet, field: [Int]) -> F64 {
 }
 
 fn pulls(magnet: Magnet, trays: [Tray]) -> Text {
-  has_gradients = magnet.pockets.all(pocket => pocket.gradient is not none)
   var rows: List<List<Text>> = [["  tray", "plates", "iron (kg)", "pull now", "pull after"]]
   for tray in trays {
     rows.push([
@@ -152,7 +151,7 @@ fn pulls(magnet: Magnet, trays: [Tray]) -> Text {
     ])
   }
 
-  title = if has_gradients {
+  title = if magnet.has_gradients() {
     "Pull on each tray when seated, in newtons toward +z"
   } else {
     "Most pull on each tray, in newtons for each T/m of gradient (no gradients were given)"

@@ -1,8 +1,11 @@
 // Finds the plan: it solves the linear program, rounds the answer and refines it.
 
+import ./limit { Limit }
 import ./magnet { Magnet }
-import ./plan { Plan, changes_nothing }
+import ./plan { Plan, changes_nothing, fits, predict, spread }
+import ./plate { Positive }
 import ./prices { Prices }
+import ./pull { is_within }
 import ./refine { refine }
 import ./relaxation { Relaxation }
 
@@ -10,31 +13,65 @@ import ./relaxation { Relaxation }
 // changes into fewer pockets. Little is gained after this many.
 const max_solves = 4
 
-pub fn find_plan(magnet: Magnet, prices: Prices) -> Plan {
-  claim if succeeds { identical(result.magnet, magnet) }
-
-  // Each change is worth more than its price, and so are all of them together.
-  claim if succeeds { prices.each_change_pays(magnet, result.counts, none) }
+pub fn find_plan(magnet: Magnet, prices: Prices, max_pull: Positive? = none) -> Plan {
   claim if succeeds {
+    identical(result.magnet, magnet) and identical(result.max_pull, max_pull)
+  }
+
+  // Each change is worth more than its price, and so are all of them together, but for what the
+  // limit needs.
+  claim if succeeds { prices.each_change_pays(magnet, result.counts, max_pull) }
+  claim if succeeds and is_within(magnet, magnet.present_counts(), max_pull) {
     changes_nothing(magnet, result.counts)
       or prices.total(magnet, result.counts) < prices.total(magnet, magnet.present_counts())
   }
 
-  // This one is never dearer than doing nothing, and is often the best for a small touch-up.
-  var candidates: List<List<Int>> = [refine(magnet, prices, magnet.present_counts())]
+  usual = Plan(magnet, cheapest(magnet, prices, candidates(magnet, prices, none))).counts
+  newtons = max_pull else return Plan(magnet, usual)
+  if is_within(magnet, usual, newtons) { return Plan(magnet, usual, max_pull) }
+
+  limit = Limit(magnet, newtons)
+  var limited = candidates(magnet, prices, limit)
+  limited.push(refine(magnet, prices, usual, limit))
+  if not limit.is_broken_now {
+    return Plan(magnet, cheapest(magnet, prices, limited), max_pull)
+  }
+
+  // Doing nothing would leave a tray over the limit, so any price is worth paying.
+  limited.retain(counts => evens_field(magnet, counts))
+  best = limited.min_by(counts => prices.total(magnet, counts)) else magnet.present_counts()
+  Plan(magnet, best, max_pull)
+}
+
+fn candidates(magnet: Magnet, prices: Prices, limit: Limit?) -> List<List<Int>> {
+  claim if succeeds {
+    every counts in result {
+      fits(magnet, counts) and prices.each_change_pays(magnet, counts, limit?.newtons)
+    }
+  }
+
+  // This one changes little, and is often the best for a small touch-up.
+  var found: List<List<Int>> = [refine(magnet, prices, magnet.present_counts(), limit)]
 
   var earlier: List<F64>? = none
   for _ in 0..(if prices.rework > 0.0 { max_solves } else { 1 }) {
-    var relaxation = Relaxation(magnet, prices, earlier)
+    var relaxation = Relaxation(magnet, prices, earlier, limit)
     if earlier == relaxation.changes { break }
     earlier = relaxation.changes
-    candidates.push(refine(magnet, prices, relaxation.round()))
+    found.push(refine(magnet, prices, relaxation.round(), limit))
   }
 
-  best = candidates.min_by(counts => prices.total(magnet, counts))
+  found
+}
+
+// The candidate with the least total, or the present counts if none beats them.
+fn cheapest(magnet: Magnet, prices: Prices, found: [List<Int>]) -> List<Int> {
+  best = found.min_by(counts => prices.total(magnet, counts))
     else panic("there's always a first candidate")
-  prove prices.each_change_pays(magnet, best, none)
   present = magnet.present_counts()
-  is_worthwhile = prices.total(magnet, best) < prices.total(magnet, present)
-  Plan(magnet, if is_worthwhile { best } else { present })
+  if prices.total(magnet, best) < prices.total(magnet, present) { best } else { present }
+}
+
+fn evens_field(magnet: Magnet, counts: [Int]) -> Bool {
+  spread(predict(magnet, counts)) < spread(magnet.present_field)
 }

@@ -1,7 +1,6 @@
 import math
 import vectors
 import ./harmonics { Harmonics }
-import ./plan { predict, spread }
 import ./plate { Plate }
 import ./relaxation { lower_bound }
 import ./report { report }
