@@ -13,6 +13,10 @@ import ./relaxation { Relaxation }
 // changes into fewer pockets. Little is gained after this many.
 const max_solves = 4
 
+// The shares of the prices to search at, in turn, if the full prices lead to no plan that mends a
+// tray.
+const discounts: List<F64> = [0.1, 0.01, 0.001, 0.0001]
+
 pub fn find_plan(magnet: Magnet, prices: Prices, max_pull: Positive? = none) -> Plan {
   claim if succeeds {
     identical(result.magnet, magnet) and identical(result.max_pull, max_pull)
@@ -39,6 +43,8 @@ pub fn find_plan(magnet: Magnet, prices: Prices, max_pull: Positive? = none) -> 
 
   // Doing nothing would leave a tray over the limit, so any price is worth paying.
   limited.retain(counts => evens_field(magnet, counts))
+  if limited.is_empty() { limited = discounted(magnet, prices, limit) }
+
   best = limited.min_by(counts => prices.total(magnet, counts)) else magnet.present_counts()
   Plan(magnet, best, max_pull)
 }
@@ -62,6 +68,27 @@ fn candidates(magnet: Magnet, prices: Prices, limit: Limit?) -> List<List<Int>> 
   }
 
   found
+}
+
+// At high prices, the cheapest way to keep the limit often spoils the field, where a dearer one
+// would even it. Lower prices find those, and the full ones then trim them.
+fn discounted(magnet: Magnet, prices: Prices, limit: Limit) -> List<List<Int>> {
+  var found = evening_at(magnet, prices, 0.0, limit)
+  if found.is_empty() { return found }
+
+  for share in discounts {
+    thriftier = evening_at(magnet, prices, share, limit)
+    if not thriftier.is_empty() { return found + thriftier }
+  }
+
+  found
+}
+
+fn evening_at(magnet: Magnet, prices: Prices, share: F64, limit: Limit) -> List<List<Int>> {
+  lower = Prices { iron: share * prices.iron, rework: share * prices.rework }
+  candidates(magnet, lower, limit)
+    .filter(counts => evens_field(magnet, counts))
+    .map(counts => refine(magnet, prices, counts, limit))
 }
 
 // The candidate with the least total, or the present counts if none beats them.

@@ -4,7 +4,7 @@ import ./harmonics { Harmonics }
 import ./plate { Plate }
 import ./relaxation { lower_bound }
 import ./report { report }
-import ./samples { full_scanner, pocket, reading, scanner, scattered, seesaw, unit_plate }
+import ./samples { full_scanner, pocket, pulled, reading, scanner, scattered, seesaw, unit_plate }
 import ./survey { Count, Pocket, Reading, Tesla }
 
 const free = Prices { iron: 0.0, rework: 0.0 }
@@ -287,4 +287,17 @@ test "any fit that's accepted gets a plan, and that can be printed" (
   printed = report(find_plan(fitted, prices))
   expect printed.contains("Field over the sphere")
   expect not printed.contains("NaN") and not printed.contains("Infinity")
+}
+
+// Taking two plates from the right tilts the field, and it takes three from the left to gain.
+test "a tray is mended at any price, even if another has to be opened for the field to gain" {
+  magnet = pulled(seesaw(1.0, right_plates: 5, left_plates: 5), [1.0, 0.1])
+  prices = Prices { iron: each(0.0, 1e6), rework: each(0.01, 100.0, 1e12) }
+  expect find_plan(magnet, prices, 3.5).counts == [3, 2]
+}
+
+// With no plates on the left to take out, nothing makes up for those two.
+test "the trays are left alone if no counts within the limit even the field" {
+  magnet = pulled(seesaw(1.0, right_plates: 5), [1.0, 0.1])
+  expect find_plan(magnet, each(free, Prices { iron: 1.0, rework: 100.0 }), 3.5).counts == [5, 0]
 }
