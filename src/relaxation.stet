@@ -28,7 +28,8 @@ type Lever {
   pocket: Size,
   direction: Int,  // 1 to add, or -1 to remove
   room: Int,       // the most plates that it can move
-  reach: Int,      // the spread of one plate's effect, or more if its pull counts for more
+  effect: Int,     // the spread of one plate's effect
+  reach: Int,      // the same, or more if the plate's pull counts for more
   strength: F64,   // that in the field's units, which is one plate in the variable's units
   cost: F64,
 }
@@ -119,7 +120,8 @@ fn useful_levers(
   var levers = List<Lever>()
   for at, pocket in magnet.pockets {
     of_pull = (shares[at].abs() * F64(unit)).ceil().to_int() else panic("a share is at most 1")
-    reach = max(spread(magnet.effects[at]), of_pull)
+    effect = spread(magnet.effects[at])
+    reach = max(effect, of_pull)
     for (direction, room) in [(1, pocket.capacity - pocket.plates), (-1, pocket.plates)] {
       if room == 0 { continue }
 
@@ -136,7 +138,7 @@ fn useful_levers(
 
       cost = min(price / magnet.ppm(reach), most_cost) + least_cost
       strength = F64(reach) / F64(unit)
-      levers.push(Lever { pocket: at, direction, room, reach, strength, cost })
+      levers.push(Lever { pocket: at, direction, room, effect, reach, strength, cost })
     }
   }
 
@@ -221,7 +223,7 @@ fn Relaxation.strongest_fraction(self, is_fixed: [Bool]) -> Size? {
     not is_fixed[lever.pocket] and not change.is_near(change.round(), whole_tolerance)
   })
 
-  fractions.max_by(lever => lever.strength)?.pocket
+  fractions.max_by(lever => lever.effect)?.pocket
 }
 
 // The solver keeps to its bounds only within a tolerance, so this takes the nearest change that the

@@ -64,17 +64,32 @@ test "a pocket that the earlier solve barely used carries its whole price of ope
 // A field reaches at least as far above its mean as any weighted average of its readings does, and
 // likewise below. That's linear, so each pocket's best change can be chosen alone. Any weights give
 // a true bound, so the solver that suggests them isn't trusted. Only the best ones reach the
-// optimum.
+// optimum. A pull limit is taken in the same way: any price on each tray's pull gives a true bound
+// for counts that keep it.
 pub fn lower_bound(relaxation: Relaxation, prices: Prices, surcharge: F64 = 0.0) -> F64 {
   magnet = relaxation.magnet
   size = magnet.present_field.size
   suggested = shadow_prices(relaxation.solver).map(weight => max(weight, 0.0))
-  (above, below) = (max(math.sum(suggested[..size]), 1.0), max(math.sum(suggested[size..]), 1.0))
+  above = max(math.sum(suggested[..size]), 1.0)
+  below = max(math.sum(suggested[size..2 * size]), 1.0)
   weights = List.filled_by(size, at => suggested[at] / above - suggested[size + at] / below)
 
   var bound = weighted(magnet, magnet.present_field, weights)
+  var of_pull = List.filled(magnet.pockets.size, 0.0)
+  if relaxation.limit is some(limit) {
+    (_, bounds) = scaled_pulls(magnet, limit)
+    unit = magnet.ppm(max(spread(magnet.present_field), largest_reach(magnet)))
+    for tray, pockets in limit.trays {
+      per_unit = unit * (suggested[2 * (size + tray)] - suggested[2 * (size + tray) + 1])
+      per_newton = per_unit * (bounds[2 * tray] + bounds[2 * tray + 1]) / (2.0 * limit.newtons)
+      bound += per_newton * limit.pull(tray, magnet.present_counts())
+      bound -= per_newton.abs() * limit.newtons
+      for at in pockets { of_pull[at] = per_newton * limit.of_plate[at] }
+    }
+  }
+
   for at, pocket in magnet.pockets {
-    per_plate = weighted(magnet, magnet.effects[at], weights)
+    per_plate = weighted(magnet, magnet.effects[at], weights) + of_pull[at]
     var least = 0.0
     for change in [-pocket.plates, pocket.capacity - pocket.plates] {
       price = price_of(magnet, prices, surcharge, at, F64(change))

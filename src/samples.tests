@@ -40,6 +40,12 @@ pub fn pulled(magnet: Magnet, newtons: [F64]) -> Magnet {
   Magnet(magnet.readings, pockets, magnet.plate) catch e { panic("{e}") }
 }
 
+// The same magnet in a field that falls off toward both ends of the bore.
+pub fn in_bore(magnet: Magnet) -> Magnet {
+  gradients = magnet.pockets.map(one => -8.0 * (one.position.z / 1000.0).powi(3))
+  pulled(magnet, gradients.map(gradient => magnet.plate.pull(gradient)))
+}
+
 // A seesaw with both pockets in one tray.
 pub fn one_tray(tilt: F64, right_plates: Int = 0, left_plates: Int = 0) -> Magnet {
   magnet = seesaw(tilt, right_plates, left_plates)

@@ -4,7 +4,9 @@ import ./harmonics { Harmonics }
 import ./plate { Plate }
 import ./relaxation { lower_bound }
 import ./report { report }
-import ./samples { full_scanner, pocket, pulled, reading, scanner, scattered, seesaw, unit_plate }
+import ./samples {
+  full_scanner, in_bore, pocket, pulled, reading, scanner, scattered, seesaw, unit_plate,
+}
 import ./survey { Count, Pocket, Reading, Tesla }
 
 const free = Prices { iron: 0.0, rework: 0.0 }
@@ -300,4 +302,12 @@ test "a tray is mended at any price, even if another has to be opened for the fi
 test "the trays are left alone if no counts within the limit even the field" {
   magnet = pulled(seesaw(1.0, right_plates: 5), [1.0, 0.1])
   expect find_plan(magnet, each(free, Prices { iron: 1.0, rework: 100.0 }), 3.5).counts == [5, 0]
+}
+
+test "under a tight pull limit, a scanner's plan is still within 1 ppm of the best possible" {
+  set_time_limit(480s)
+  magnet = in_bore(full_scanner(3, 3))
+  prices = Prices { iron: 1.0, rework: 0.0 }
+  bound = lower_bound(Relaxation(magnet, prices, limit: Limit(magnet, 3.0)), prices)
+  expect bound <= prices.total(magnet, find_plan(magnet, prices, 3.0).counts) <= bound + 1.0
 }
