@@ -154,7 +154,7 @@ fn run(options: Options) {
 
   prices = Prices { iron: options.iron_price, rework: options.rework_price }
   plan = find_plan(magnet, prices, options.max_pull) catch e {
-    // Empty trays always meet the constraints, so only rounding errors lead here.
+    // Leaving the trays alone always meets the constraints, so only rounding errors lead here.
     fail Refusal { message: "the linear program lost accuracy ({e}): try a higher --iron-price" }
   }
 

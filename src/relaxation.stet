@@ -163,6 +163,8 @@ fn Relaxation.solve(edit self) {
 
 // Returns a whole count for each pocket. Rounding them all at once would add their errors up. So it
 // rounds the strongest pocket and solves again, which lets the others make up for it, and so on.
+// Counts that land just on a pull limit may pass it by the solver's tolerance, which refining
+// mends.
 pub fn Relaxation.round(edit self) -> List<Int> {
   claim if succeeds { fits(old @magnet, result) }
 

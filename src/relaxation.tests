@@ -220,7 +220,24 @@ test "the rounded counts keep a limit, even one that's finer than a plate" (
   exponent: Exponent,
 ) {
   magnet = pulled(scanner(seed).0, newtons.map(one => F64(one) / 10.0))
-  limit = Limit(magnet, 1.05 * 10.0.powi(exponent))
+  limit = Limit(magnet, 10.0.powi(exponent) + 0.005)
   var relaxation = Relaxation(magnet, Prices { iron: 1.0, rework: 0.01 }, limit: limit)
+  expect is_within(magnet, relaxation.round(), limit.newtons)
+}
+
+// The search goes on without a solve that fails under a limit, so this shows that they don't.
+test "it keeps a limit with any pockets" (
+  seed: Int,
+  pockets: Several,
+  readings: Several,
+  volume: Exponent,
+  tenths: [i8; 40],
+  exponent: Exponent,
+  rework: u8,
+) {
+  plain = scattered(seed, pockets, readings + 1, 10.0.powi(volume))
+  magnet = pulled(plain, tenths.map(one => F64(one) / 10.0))
+  limit = Limit(magnet, 10.0.powi(exponent) + 0.005)
+  var relaxation = Relaxation(magnet, Prices { iron: 1.0, rework: F64(rework) }, limit: limit)
   expect is_within(magnet, relaxation.round(), limit.newtons)
 }

@@ -61,10 +61,19 @@ fn candidates(magnet: Magnet, prices: Prices, limit: Limit?) -> List<List<Int>> 
 
   var earlier: List<F64>? = none
   for _ in 0..(if prices.rework > 0.0 { max_solves } else { 1 }) {
-    var relaxation = Relaxation(magnet, prices, earlier, limit)
-    if earlier == relaxation.changes { break }
-    earlier = relaxation.changes
-    found.push(refine(magnet, prices, relaxation.round(), limit))
+    rounded = {
+      var relaxation = Relaxation(magnet, prices, earlier, limit)
+      if earlier == relaxation.changes { break }
+      earlier = relaxation.changes
+      relaxation.round()
+    } catch e {
+      // A limit can force a billion plates to move, which is past the solver's accuracy. Refining
+      // has no such bound, so its candidates still stand.
+      if limit is none { fail e }
+      break
+    }
+
+    found.push(refine(magnet, prices, rounded, limit))
   }
 
   found

@@ -2,6 +2,7 @@ import math
 import vectors
 import ./harmonics { Harmonics }
 import ./plate { Plate }
+import ./pull { net_pull }
 import ./relaxation { lower_bound }
 import ./report { report }
 import ./samples {
@@ -200,6 +201,7 @@ test "any magnet that's accepted gets a plan, and that can be printed" (
   odd_readings: [OddReading; 3],
   plate: Plate,
   prices: Prices,
+  max_pull: Positive,
 ) {
   readings = odd_readings.map(odd => Reading {
     position: vectors.vec3(F64(odd.x), 0.0, F64(odd.z)),
@@ -231,6 +233,9 @@ test "any magnet that's accepted gets a plan, and that can be printed" (
   expect printed.starts_with(if points < usable { "{warning}Change" } else { "Change" })
     or printed.starts_with("Leave the trays alone")
   expect not printed.contains("NaN") and not printed.contains("inf")
+
+  limited = report(find_plan(magnet, prices, max_pull))
+  expect not limited.contains("NaN") and not limited.contains("inf")
 }
 
 // In tesla, anywhere on the sphere of a scattered magnet.
@@ -310,4 +315,69 @@ test "under a tight pull limit, a scanner's plan is still within 1 ppm of the be
   prices = Prices { iron: 1.0, rework: 0.0 }
   bound = lower_bound(Relaxation(magnet, prices, limit: Limit(magnet, 3.0)), prices)
   expect bound <= prices.total(magnet, find_plan(magnet, prices, 3.0).counts) <= bound + 1.0
+}
+
+// Worked out from the pockets alone, in the whole tenths of a newton that `tenths` has for a plate.
+fn keeps_limit(magnet: Magnet, tenths: [i8], counts: [Int], most: Int) -> Bool {
+  var trays = Map<Text, Int>()
+  for at, one in magnet.pockets { trays.get_or_insert(one.tray, 0) += counts[at] * tenths[at] }
+  trays.all((_, pull) => pull.abs() <= most)
+}
+
+test "with any pulls, a plan keeps the limit, and no change to one pocket that keeps it is better" (
+  seed: Int,
+  pockets: Dozen,
+  readings: Dozen,
+  volume: Exponent,
+  tenths: [i8; 12],
+  tightness: Exponent,
+  iron: Exponent?,
+  rework: u8,
+) {
+  plain = scattered(seed, pockets, readings + 1, 10.0.powi(volume))
+  magnet = pulled(plain, tenths.map(one => F64(one) / 10.0))
+  prices = Prices {
+    iron: iron.map(exponent => 10.0.powi(exponent)) else 0.0,
+    rework: F64(rework) / 500.0 * magnet.ppm(spread(magnet.present_field)),
+  }
+
+  most = 5.pow(tightness + 4) - 1
+  counts = find_plan(magnet, prices, (F64(most) + 0.5) / 10.0).counts
+  usual = find_plan(magnet, prices).counts
+  if keeps_limit(magnet, tenths, usual, most) { expect counts == usual }
+
+  is_kept = keeps_limit(magnet, tenths, counts, most)
+  expect counts == magnet.present_counts() or (is_kept and evens_field(magnet, counts))
+
+  // If a tray is left over the limit, no change to one pocket could have mended it.
+  total = prices.total(magnet, counts)
+  for at, pocket in magnet.pockets {
+    var other = copy counts
+    for count in 0..=pocket.capacity by max(pocket.capacity / 100, 1) {
+      other[at] = count
+      if keeps_limit(magnet, tenths, other, most) and evens_field(magnet, other) {
+        expect is_kept and total < prices.total(magnet, other) + 0.001
+      }
+    }
+  }
+}
+
+test "a tray is brought within the limit, though that takes a billion plates" {
+  readings = [reading(100.0, 0.0, 0.0, -6.0), reading(-100.0, 0.0, 0.0, 6.0)]
+  heap = Pocket {
+    ..pocket("A", "1", 20_000.0, 0.0, 0.0),
+    capacity: 5_000_000_000,
+    plates: 5_000_000_000,
+  }
+
+  magnet = pulled(Magnet(readings, [heap], unit_plate), [1.0])
+  expect find_plan(magnet, free, 2.5).counts == [2]
+}
+
+test "a plan may take a tray just to the limit, and not past it by the least amount" {
+  magnet = pulled(seesaw(20.0), [each(0.1, -0.7, 3.0), 1.0])
+  plates = each(1..10)
+  newtons = net_pull(magnet, [0], [plates, 0]).abs()
+  expect find_plan(magnet, free, newtons).counts == [plates, 0]
+  expect find_plan(magnet, free, F64.from_bits(newtons.bits() - 1)).counts == [plates - 1, 0]
 }
