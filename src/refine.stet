@@ -41,8 +41,11 @@ pub fn refine(
   if limit is some(given) { search.bring_within(given) }
 
   for _ in 0..max_passes {
-    improved = search.try_best_counts() or search.try_pairs() or search.try_balanced()
-    if not (improved or search.undo_unpaid()) { break }
+    // This is tried on every pass, since single pockets can zigzag along a limit for very long.
+    balanced = search.try_balanced()
+    if not (search.try_best_counts() or balanced or search.try_pairs() or search.undo_unpaid()) {
+      break
+    }
   }
 
   _ = search.undo_unpaid()  // The passes may have run out first.
@@ -164,24 +167,34 @@ fn Search.try_pairs(edit self) -> Bool {
   improved
 }
 
-// A move that would break the limit can be balanced by as many plates as it takes in another pocket
-// of its tray.
+// Moves along the limit. It doubles a move that pays, or tiny plates would use up the passes.
 fn Search.try_balanced(edit self) -> Bool {
   limit = copy @limit else return false
   var improved = false
-  for first in @moves() {
-    tray = limit.tray_of[first.pocket]
-    pull = limit.pull(tray, @counts) + limit.added_pull(first)
-    for at in limit.trays[tray] {
-      second = limit.correction(pull, at, @counts)
-      if at != first.pocket and second.plates != 0 and @try_moves([first, second]) {
-        improved = true
-        break
-      }
+  for move in @moves() {
+    var plates = move.plates
+    while @try_with_balance(limit, Move { ..move, plates }) {
+      improved = true
+      plates = plates.checked_mul(2) else break
     }
   }
 
   improved
+}
+
+// A move that would break the limit can be balanced by as many plates as it takes in another pocket
+// of its tray.
+fn Search.try_with_balance(edit self, limit: Limit, first: Move) -> Bool {
+  tray = limit.tray_of[first.pocket]
+  pull = limit.pull(tray, @counts) + limit.added_pull(first)
+  for at in limit.trays[tray] {
+    second = limit.correction(pull, at, @counts)
+    if second.pocket != first.pocket and second.plates != 0 and @try_moves([first, second]) {
+      return true
+    }
+  }
+
+  false
 }
 
 // Makes the moves, which are in different pockets, if they fit, keep the limit and lower the total.

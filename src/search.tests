@@ -381,3 +381,11 @@ test "a plan may take a tray just to the limit, and not past it by the least amo
   expect find_plan(magnet, free, newtons).counts == [plates, 0]
   expect find_plan(magnet, free, F64.from_bits(newtons.bits() - 1)).counts == [plates - 1, 0]
 }
+
+test "the search follows the limit for thousands of tiny plates" {
+  var newtons = List.filled(12, 0.0)
+  (newtons[4], newtons[6], newtons[11]) = (4.5, -11.6, 5.4)
+  magnet = pulled(scattered(-1, 12, 3, 1.0), newtons)
+  prices = Prices { iron: 0.0, rework: 9.9 }
+  expect prices.total(magnet, find_plan(magnet, prices, 62.45).counts) < 41.5
+}
