@@ -20,3 +20,9 @@ with tempfile.TemporaryDirectory() as folder:
     magnet = Magnet(trays=48, slots=30, rings=48)
     assert magnet.shim(iron=0, rework=0, degree=20) < 2
     print(f"With the fit, it took {magnet.last_seconds:.0f} s, and left {magnet.true_spread():.2f} ppm.")
+
+    # And with a pull limit that most trays are over.
+    magnet = Magnet(trays=48, slots=30, rings=48, most_plates=5)
+    magnet.max_pull = 1
+    assert magnet.shim(iron=0, rework=0) < 2 and not magnet.trays_over_limit(magnet.plates)
+    print(f"With the pull limit, it took {magnet.last_seconds:.0f} s.")

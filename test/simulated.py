@@ -57,6 +57,7 @@ class Magnet:
     def __init__(self, trays, slots, rings, most_plates=0, steel=1.0, seed=1, angles=None):
         rng = random.Random(seed)
         self.plate_mm3, self.saturation, self.has_gradients = 200, None, True
+        self.max_pull = None
         angles = angles or rings
         polars = [math.pi * (ring + 0.5) / rings for ring in range(rings)]
         self.points = [
@@ -149,6 +150,10 @@ class Magnet:
         slopes = [gradient(self.pockets[key]) if self.has_gradients else 1 for key in keys]
         return sum(plates[key] * self.moment() * slope for key, slope in zip(keys, slopes))
 
+    def trays_over_limit(self, plates):
+        limit = self.max_pull or math.inf
+        return [tray for tray, keys in self.trays().items() if abs(self.pull(keys, plates)) > limit]
+
     def field_after(self, key, change):
         moment, source = change * self.moment(), self.pockets[key]
         points = self.points + self.sphere
@@ -235,16 +240,23 @@ class Magnet:
             assert_printed(now, self.pull(keys, plates_before), 1)
             assert_printed(after, self.pull(keys, self.plates), 1)
 
-    def check_prices(self, changes, field_before, iron, rework):
-        """Each change gains its own price, and the plan gains the sum of them, which is returned."""
+    def check_prices(self, changes, field_before, plates_before, iron, rework):
+        """Each change gains its own price, and the plan gains the sum of them, which is returned.
+
+        What the pull limit needs is let off.
+        """
+        was_over = bool(self.trays_over_limit(plates_before))
         slack = 1e-6  # ppm, for the program's rounding of effects to femtoteslas
         prices = {key: rework + iron * self.kilograms(max(change, 0)) for key, change in changes.items()}
         for key, change in changes.items():
             gain = spread(self.field_after(key, -change)) - spread(self.field)
-            assert self.ppm(gain, field_before) > prices[key] - slack, (key, gain, prices[key])
+            is_needed = self.trays_over_limit(self.plates | {key: plates_before[key]}) or (
+                was_over and self.ppm(spread(field_before) - spread(self.field) - gain, field_before) < slack
+            )
+            assert is_needed or self.ppm(gain, field_before) > prices[key] - slack, (key, gain, prices[key])
 
         gain = spread(field_before) - spread(self.field)
-        assert self.ppm(gain, field_before) > sum(prices.values()) - slack
+        assert was_over or self.ppm(gain, field_before) > sum(prices.values()) - slack
         return sum(prices.values())
 
     def shim(self, iron=None, rework=None, degree=None, order=None):
@@ -256,7 +268,7 @@ class Magnet:
         self.save()
         command = [os.environ["PROGRAM"], "readings.csv", "pockets.csv", f"--plate-volume={self.plate_mm3}"]
         options = {"saturation": self.saturation, "iron-price": iron, "rework-price": rework}
-        options |= {"degree": degree, "order": order}
+        options |= {"degree": degree, "order": order, "max-pull": self.max_pull}
         command += [f"--{name}={value}" for name, value in options.items() if value is not None]
         started = time.monotonic()
         outcome = subprocess.run(command, text=True, capture_output=True)
@@ -279,16 +291,21 @@ class Magnet:
         field_before, plates_before = self.field, dict(self.plates)
         changes = self.follow(sections)
         assert not changes or spread(self.field) < spread(field_before)
+        assert not changes or not self.trays_over_limit(self.plates)
         expected = self.expected_warnings(field_before, changes)
         if harmonics:
             expected += self.check_fit(over_sphere, len(fitted.terms(*harmonics)), misfits, field_before)
+        expected += [
+            f"Warning: tray {tray} is over the pull limit now. Take care drawing it out."
+            for tray in self.trays_over_limit(plates_before)
+        ]
         assert warnings == expected, warnings
         self.check_summary(summary, changes)
         count = len(self.points)
         self.check_evenness(evenness, f"Field at {count} readings", count, field_before)
         self.check_pulls(pulls, plates_before)
         prices = (1 if iron is None else iron, 0.01 if rework is None else rework)
-        self.last_price = self.check_prices(changes, field_before, *prices)
+        self.last_price = self.check_prices(changes, field_before, plates_before, *prices)
 
         now, predicted = (self.ppm(spread(field), field_before) for field in (field_before, self.field))
         print(f"{count} readings, {len(self.pockets)} pockets: {now:.2f} -> {predicted:.2f} ppm")
