@@ -18,6 +18,7 @@ pub type Limit {
 
 pub fn Limit.new(magnet: Magnet, newtons: Positive) -> Limit {
   claim identical(result.newtons, newtons)
+  claim result.is_broken_now == not is_within(magnet, magnet.present_counts(), newtons)
 
   trays = tray_names(magnet).map(name => pockets_of(magnet, name))
   var tray_of = List.filled(magnet.pockets.size, Size(0))

@@ -41,7 +41,7 @@ pub spec fn changes_nothing(magnet: Magnet, counts: [Int]) -> Bool {
 }
 
 // Some two of the old values are further apart than any two of the new ones.
-spec fn is_more_even(after: [Int], before: [Int]) -> Bool {
+pub spec fn is_more_even(after: [Int], before: [Int]) -> Bool {
   any high in before {
     any low in before {
       every a in after {

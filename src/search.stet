@@ -2,7 +2,7 @@
 
 import ./limit { Limit }
 import ./magnet { Magnet }
-import ./plan { Plan, changes_nothing, fits, predict, spread }
+import ./plan { Plan, changes_nothing, fits, is_more_even, predict, spread }
 import ./plate { Positive }
 import ./prices { Prices }
 import ./pull { is_within }
@@ -26,34 +26,65 @@ pub fn find_plan(magnet: Magnet, prices: Prices, max_pull: Positive? = none) -> 
   // limit needs.
   claim if succeeds { prices.each_change_pays(magnet, result.counts, max_pull) }
   claim if succeeds and is_within(magnet, magnet.present_counts(), max_pull) {
-    changes_nothing(magnet, result.counts)
-      or prices.total(magnet, result.counts) < prices.total(magnet, magnet.present_counts())
+    is_worthwhile(magnet, prices, result.counts)
   }
 
-  usual = Plan(magnet, cheapest(magnet, prices, candidates(magnet, prices, none))).counts
-  newtons = max_pull else return Plan(magnet, usual)
-  if is_within(magnet, usual, newtons) { return Plan(magnet, usual, max_pull) }
-
-  limit = Limit(magnet, newtons)
-  var limited = candidates(magnet, prices, limit)
-  limited.push(refine(magnet, prices, usual, limit))
-  if not limit.is_broken_now {
-    return Plan(magnet, cheapest(magnet, prices, limited), max_pull)
+  // With no limit, or one that it keeps anyway, the plan is the usual one.
+  claim if succeeds {
+    any usual_counts(given, priced) returned usual {
+      identical(given, magnet)
+        and identical(priced, prices)
+        and if is_within(magnet, usual, max_pull) { result.counts == usual }
+    }
   }
+
+  usual = usual_counts(magnet, prices)
+  if max_pull is some(newtons) and not is_within(magnet, usual, max_pull) {
+    return Plan(magnet, limited_counts(magnet, prices, usual, Limit(magnet, newtons)), max_pull)
+  }
+
+  Plan(magnet, usual, max_pull)
+}
+
+// Each change pays for itself, unless the limit needs it.
+spec fn is_candidate(magnet: Magnet, prices: Prices, counts: [Int], max_pull: Positive?) -> Bool {
+  fits(magnet, counts) and prices.each_change_pays(magnet, counts, max_pull)
+}
+
+spec fn is_worthwhile(magnet: Magnet, prices: Prices, counts: [Int]) -> Bool {
+  changes_nothing(magnet, counts)
+    or prices.total(magnet, counts) < prices.total(magnet, magnet.present_counts())
+}
+
+// The plan's counts if there's no pull limit.
+fn usual_counts(magnet: Magnet, prices: Prices) -> List<Int> {
+  claim if succeeds { is_candidate(magnet, prices, result, none) }
+  claim if succeeds { is_worthwhile(magnet, prices, result) }
+  claim if succeeds {
+    changes_nothing(magnet, result) or is_more_even(predict(magnet, result), magnet.present_field)
+  }
+
+  Plan(magnet, cheapest(magnet, prices, candidates(magnet, prices, none))).counts
+}
+
+fn limited_counts(magnet: Magnet, prices: Prices, usual: [Int], limit: Limit) -> List<Int> {
+  proved require fits(magnet, usual)
+  claim if succeeds { is_candidate(magnet, prices, result, limit.newtons) }
+  claim if succeeds and not limit.is_broken_now { is_worthwhile(magnet, prices, result) }
+
+  var found = candidates(magnet, prices, limit)
+  found.push(refine(magnet, prices, usual, limit))
+  if not limit.is_broken_now { return cheapest(magnet, prices, found) }
 
   // Doing nothing would leave a tray over the limit, so any price is worth paying.
-  limited.retain(counts => evens_field(magnet, counts))
-  if limited.is_empty() { limited = discounted(magnet, prices, limit) }
-
-  best = limited.min_by(counts => prices.total(magnet, counts)) else magnet.present_counts()
-  Plan(magnet, best, max_pull)
+  found.retain(counts => evens_field(magnet, counts))
+  if found.is_empty() { found = discounted(magnet, prices, limit) }
+  found.min_by(counts => prices.total(magnet, counts)) else magnet.present_counts()
 }
 
 fn candidates(magnet: Magnet, prices: Prices, limit: Limit?) -> List<List<Int>> {
   claim if succeeds {
-    every counts in result {
-      fits(magnet, counts) and prices.each_change_pays(magnet, counts, limit?.newtons)
-    }
+    every counts in result { is_candidate(magnet, prices, counts, limit?.newtons) }
   }
 
   // This one changes little, and is often the best for a small touch-up.
@@ -82,6 +113,10 @@ fn candidates(magnet: Magnet, prices: Prices, limit: Limit?) -> List<List<Int>> 
 // At high prices, the cheapest way to keep the limit often spoils the field, where a dearer one
 // would even it. Lower prices find those, and the full ones then trim them.
 fn discounted(magnet: Magnet, prices: Prices, limit: Limit) -> List<List<Int>> {
+  claim if succeeds {
+    every counts in result { is_candidate(magnet, prices, counts, limit.newtons) }
+  }
+
   var found = evening_at(magnet, prices, 0.0, limit)
   if found.is_empty() { return found }
 
@@ -94,6 +129,10 @@ fn discounted(magnet: Magnet, prices: Prices, limit: Limit) -> List<List<Int>> {
 }
 
 fn evening_at(magnet: Magnet, prices: Prices, share: F64, limit: Limit) -> List<List<Int>> {
+  claim if succeeds {
+    every counts in result { is_candidate(magnet, prices, counts, limit.newtons) }
+  }
+
   lower = Prices { iron: share * prices.iron, rework: share * prices.rework }
   candidates(magnet, lower, limit)
     .filter(counts => evens_field(magnet, counts))
@@ -102,6 +141,9 @@ fn evening_at(magnet: Magnet, prices: Prices, share: F64, limit: Limit) -> List<
 
 // The candidate with the least total, or the present counts if none beats them.
 fn cheapest(magnet: Magnet, prices: Prices, found: [List<Int>]) -> List<Int> {
+  claim found.has(result) or result == magnet.present_counts()
+  claim is_worthwhile(magnet, prices, result)
+
   best = found.min_by(counts => prices.total(magnet, counts))
     else panic("there's always a first candidate")
   present = magnet.present_counts()
