@@ -13,8 +13,7 @@ import ./relaxation { Relaxation }
 // changes into fewer pockets. Little is gained after this many.
 const max_solves = 4
 
-// The shares of the prices to search at, in turn, if the full prices lead to no plan that mends a
-// tray.
+// The shares of the prices to search at, if the full prices lead to no plan that mends a tray.
 const discounts: List<F64> = [0.1, 0.01, 0.001, 0.0001]
 
 pub fn find_plan(magnet: Magnet, prices: Prices, max_pull: Positive? = none) -> Plan {
@@ -120,11 +119,7 @@ fn discounted(magnet: Magnet, prices: Prices, limit: Limit) -> List<List<Int>> {
   var found = evening_at(magnet, prices, 0.0, limit)
   if found.is_empty() { return found }
 
-  for share in discounts {
-    thriftier = evening_at(magnet, prices, share, limit)
-    if not thriftier.is_empty() { return found + thriftier }
-  }
-
+  for share in discounts { found += evening_at(magnet, prices, share, limit) }
   found
 }
 
