@@ -48,12 +48,32 @@ each pocket, from the magnet's maker. Without it, the pull is the most for each 
 | `--sphere-diameter` | The size of the sphere of readings, in mm, to check their positions by | none |
 | `--degree` | The highest degree of a fit that shims the whole sphere, from 1 to 20 | no fit |
 | `--order` | The fit's highest order, from 0 to its degree | the degree |
+| `--max-pull` | The most that a seated tray may be pulled, in newtons | no limit |
 
 With `--rework-price 1`, the example changes only 6 pockets, and reaches 11.95 ppm. For another
 pass, put the new counts in the pockets file and take new readings.
 
 It exits with 0 for a plan, even one that leaves the trays alone, with 2 for a bad command line and
 with 1 for any other failure.
+
+## Limiting the pull
+With `--max-pull`, the changes leave every tray's "pull after" at most that many newtons, toward +z
+or -z, before it's rounded for printing. Plates that pull opposite ways in one tray cancel, and
+other pockets make up for the plates that a tray can't take. With `--max-pull 12`, the example
+leaves tray 1 at 11.5 N in place of 25.4, and reaches 3.03 ppm. If the plan without the option keeps
+the limit, you get that same plan. A pockets file without `gradient_t_per_m` is refused.
+
+**The limit is for a seated tray, and not for one on its way in or out,** which can be pulled much
+harder. It also only holds once all of a tray's changes are made.
+
+A tray that's over the limit now gets a warning, after all others, and the plan brings it within the
+limit. A change that's needed for the limit doesn't have to earn its price.
+
+    Warning: tray B is over the pull limit now. Take care drawing it out.
+
+**The trays are still left alone unless the field gets more even.** If no counts are found that both
+keep the limit and lower the spread, at any price, the report has that warning and then "Leave the
+trays alone". The tray then stays over the limit, and the exit code is 0.
 
 ## Shimming the whole sphere
 Without `--degree`, only the points that were read are evened, and the field between them can stay
@@ -89,8 +109,9 @@ the fitted values, whose weights' squares may add up to 100. Lower `--degree` or
 more points. An estimate outside 0.001 to 50 T is refused as a mistake of units, and so are pockets
 that when full would move one by over 1,000 T.
 
-**A poor fit gets a warning,** after any others and even if the trays are left alone. It's poor if
-the worst misfit is over 1 ppm, and also over a tenth of the predicted spread over the sphere.
+**A poor fit gets a warning,** after any for stray readings and even if the trays are left alone.
+It's poor if the worst misfit is over 1 ppm, and also over a tenth of the predicted spread over the
+sphere.
 
     Warning: the fit is poor. Check line 81, or raise --degree or --order.
 
@@ -141,6 +162,10 @@ pairs. The plan is the best that it found, which may not be the best there is. 5
 pockets take about 2 seconds, and 2,304 readings and 1,440 pockets about half a minute. With a
 fit, the map of 13 by 12 takes about 7 seconds, and that largest magnet at degree 20 about a minute.
 
+If that plan breaks a pull limit, it searches again with two more constraints for each tray, which
+about doubles the time. If a tray is over the limit now and that search doesn't even the field, it
+also tries lower prices, which can take up to ten times as long.
+
 The pull is along the bore, on a seated tray. It depends on the field's gradient at the pockets,
 which readings on a sphere can't give. A tray on its way in or out passes through other gradients,
 and can be pulled much harder.
@@ -151,7 +176,7 @@ Nothing has been tried on a real magnet.
 | Proved, for any plan | Where the proof stops, and only tests go on |
 |-|-|
 | Each decoded row becomes one reading or pocket, with that row's values. No two trays, or pockets in a tray, have names that look the same. No two pockets have the same position. All pockets have a gradient or none does. | Splitting the CSV into rows, decoding the cells, working out how a name looks, and that good files are accepted |
-| The plan that's reported is for the two files, the plate and the prices on the command line. Its magnet has every reading and pocket, in order. A refused file gives no plan, and the exit code is 0 only if the report was written. | Refusing mistakes of units, other than those below and a pocket inside the sphere |
+| The plan that's reported is for the two files, the plate, the prices and the pull limit on the command line. Its magnet has every reading and pocket, in order. A refused file gives no plan, and the exit code is 0 only if the report was written. | Refusing mistakes of units, other than those below and a pocket inside the sphere |
 | There's no plan unless every reading is near the stated field, or at most 12 T if none is stated, and the furthest is near the stated sphere. That check refuses nothing else. | That "near" is within 10%, and the words of the refusals |
 | There's a fit just when `--degree` is given, with the degree and order that were asked for. There's then no plan unless the readings have more different positions than it has terms. | The harmonics, counting them, the least squares, taking the plates' field from the readings, and that a supported fit is accepted |
 | With a fit, the field has 1,000 more points. Each estimate comes from the fit at its own point, and from the effects there of all the present plates. | Where those points are, adding those two and rounding the sum, and refusing estimates for their units |
@@ -161,12 +186,16 @@ Nothing has been tried on a real magnet.
 | The predicted field is the readings, and any estimates, plus the effects of the whole plates. Each effect comes from its own pocket and point, rounded to a femtotesla. | The formula for one plate's effect, and the printed ppm, rms and mean |
 | A tray's plates and pull take in all of its pockets, and the pull after is that of the plan's counts. | The formula for one plate's pull, adding up the forces, the iron's weight, and printing the table |
 | The trays are left alone unless the predicted spread is less than the present one. With a fit, both are of the readings and estimates together. | That a plan which helps is found |
-| The report begins with its warnings. Every stray reading has one. The last is of too few points, with both counts, just when there's no fit, there are too few and the plan changes something. | Numbering the lines, taking a reading's digits as a whole number, the order and words of the warnings, and that no other reading gets one |
-| The last warning is of a poor fit just when the worst misfit is past both limits. That's the largest misfit, and its line is the first that prints the same. | Working out each misfit and its ppm, and printing the sphere's table and the line under it |
+| If a plan changes anything, every tray's pull after is within the limit. A limit that the plan would keep anyway doesn't change its counts. There's no plan with a limit unless the pockets have gradients. | Working out the pulls, as above, and that counts are found which bring a tray within the limit |
+| The warnings end with those of the pull limit, and a tray has one just when its pull now is over the limit. | Their words, and that each comes once, in the file's order |
+| The report begins with its warnings. Every stray reading has one. The last before those of the limit is of too few points, with both counts, just when there's no fit, there are too few and the plan changes something. | Numbering the lines, taking a reading's digits as a whole number, the order and words of the warnings, and that no other reading gets one |
+| The last warning before those of the limit is of a poor fit just when the worst misfit is past both limits. That's the largest misfit, and its line is the first that prints the same. | Working out each misfit and its ppm, and printing the sphere's table and the line under it |
 
-Checked on every run: each pocket's change gains more than its price, and so does the whole plan.
-The search leaves out what fails that check, and it's proved that no plan gets past it. Working out
-a gain and a price is only tested. A fit's noise is checked on every run too, at each of the 1,000
+Checked on every run: each pocket's change gains more than its price, unless a pull limit needs it.
+So does the whole plan, unless a tray is over the limit now. The search leaves out what fails that
+check, and it's proved that no plan gets past it. Working out a gain, a price and what the limit
+needs is only tested. The pull limit is kept by such a check too: counts that broke it would be
+dropped, and the trays left alone. A fit's noise is checked on every run, at each of the 1,000
 points, and no plan gets past that check either. Working out the weights is only tested, and so is
 that this check also refuses a fit that isn't unique.
 
@@ -181,8 +210,14 @@ How good the plans are is only tested:
 - Where one plate is coarse next to the spread, rounding can cost much more. On simulated magnets, a
   plan's spread and price were up to half as high again as those of one found at another
   `--rework-price`, so it's worth trying a few.
+- Under a pull limit, no change to a single pocket that keeps it improves a drawn magnet's plan, and
+  one full-size magnet is within 1 ppm of the best possible at 3 N. A limit that's far below the pull
+  on one plate is still kept, but the field can be much worse than it need be.
+- The search can miss the only counts that both mend a tray and even the field. Against trying all
+  counts, it missed them on 3 of about 4,000 tiny magnets, each with a limit below one plate's pull.
 
 The scripts in test/ need Python 3. They follow the printed plans on a separately written
 simulation, and check every figure and warning, with and without gradients. test/sphere.py does so
-with a separately written fit, and measures the true field between the probes. slow/large.py checks
-the largest magnet, with and without a fit, and is run by hand.
+with a separately written fit, and measures the true field between the probes. test/pull.py does so
+under pull limits. slow/large.py checks the largest magnet, plain, with a fit and with a pull limit,
+and is run by hand.
