@@ -214,7 +214,7 @@ How good the plans are is only tested:
   one full-size magnet is within 1 ppm of the best possible at 3 N. A limit that's far below the pull
   on one plate is still kept, but the field can be much worse than it need be.
 - The search can miss the only counts that both mend a tray and even the field. Against trying all
-  counts, it missed them on 3 of about 4,000 tiny magnets, each with a limit below one plate's pull.
+  counts, it missed them on 3 of about 4,000 tiny magnets, where one plate could break the limit.
 
 The scripts in test/ need Python 3. They follow the printed plans on a separately written
 simulation, and check every figure and warning, with and without gradients. test/sphere.py does so
