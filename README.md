@@ -186,18 +186,22 @@ Nothing has been tried on a real magnet.
 | The predicted field is the readings, and any estimates, plus the effects of the whole plates. Each effect comes from its own pocket and point, rounded to a femtotesla. | The formula for one plate's effect, and the printed ppm, rms and mean |
 | A tray's plates and pull take in all of its pockets, and the pull after is that of the plan's counts. | The formula for one plate's pull, adding up the forces, the iron's weight, and printing the table |
 | The trays are left alone unless the predicted spread is less than the present one. With a fit, both are of the readings and estimates together. | That a plan which helps is found |
-| If a plan changes anything, every tray's pull after is within the limit. A limit that the plan would keep anyway doesn't change its counts. There's no plan with a limit unless the pockets have gradients. | Working out the pulls, as above, and that counts are found which bring a tray within the limit |
-| The warnings end with those of the pull limit, and a tray has one just when its pull now is over the limit. | Their words, and that each comes once, in the file's order |
-| The report begins with its warnings. Every stray reading has one. The last before those of the limit is of too few points, with both counts, just when there's no fit, there are too few and the plan changes something. | Numbering the lines, taking a reading's digits as a whole number, the order and words of the warnings, and that no other reading gets one |
-| The last warning before those of the limit is of a poor fit just when the worst misfit is past both limits. That's the largest misfit, and its line is the first that prints the same. | Working out each misfit and its ppm, and printing the sphere's table and the line under it |
+| A limit that the plan would keep anyway doesn't change its counts. There's no plan with a limit unless the pockets have gradients. | Working out the pulls, as above |
+| The report begins with its warnings, and those of the pull limit come last. | Their words, their order otherwise, that each comes once, and numbering the lines |
+| A tray gets a warning just when its pull now is over the limit. | Working out the pulls, as above |
+| Every stray reading gets a warning. | Taking a reading's digits as a whole number, and that no other reading gets one |
+| With no fit, a plan that changes something from too few points gets a warning, with both counts. | That no other plan gets one |
+| A poor fit gets a warning. It goes by the largest misfit, and names the first line whose misfit prints the same. | That no other fit gets one, working out each misfit and its ppm, and printing the sphere's table and the line under it |
 
-Checked on every run: each pocket's change gains more than its price, unless a pull limit needs it.
-So does the whole plan, unless a tray is over the limit now. The search leaves out what fails that
-check, and it's proved that no plan gets past it. Working out a gain, a price and what the limit
-needs is only tested. The pull limit is kept by such a check too: counts that broke it would be
-dropped, and the trays left alone. A fit's noise is checked on every run, at each of the 1,000
-points, and no plan gets past that check either. Working out the weights is only tested, and so is
-that this check also refuses a fit that isn't unique.
+These rules are checked on every run, and it's proved that no plan gets past the check:
+- If a plan changes anything, every tray's pull after is within the limit. Counts that break it are
+  dropped. **It isn't proved that a tray that's over the limit is brought within it,** and the trays
+  may be left alone instead.
+- Each pocket's change gains more than its price, unless a pull limit needs it. So does the whole
+  plan, unless a tray is over the limit now. Working out a gain, a price and what the limit needs is
+  only tested.
+- A fit magnifies noise at most tenfold, at each of the 1,000 points. Working out the weights is only
+  tested, and so is that this check also refuses a fit that isn't unique.
 
 How good the plans are is only tested:
 - On drawn magnets, no change to a single pocket beats the plan, made instead of it or on top of it.
@@ -209,12 +213,14 @@ How good the plans are is only tested:
   magnets near the results that the search reaches today.
 - Where one plate is coarse next to the spread, rounding can cost much more. On simulated magnets, a
   plan's spread and price were up to half as high again as those of one found at another
-  `--rework-price`, so it's worth trying a few.
+  `--rework-price`, so it's worth trying a few. With very few readings, the loss can be far larger.
 - Under a pull limit, no change to a single pocket that keeps it improves a drawn magnet's plan, and
   one full-size magnet is within 1 ppm of the best possible at 3 N. A limit that's far below the pull
   on one plate is still kept, but the field can be much worse than it need be.
-- The search can miss the only counts that both mend a tray and even the field. Against trying all
-  counts, it missed them on 3 of about 4,000 tiny magnets, where one plate could break the limit.
+- The search can leave a tray over the limit though some counts would both bring it within and even
+  the field. That happens on ordinary magnets that are already well shimmed. Once the example's plan
+  has been followed, `--max-pull 8` leaves the trays alone, and `--max-pull 7` gives a plan. So try a
+  tighter limit, or other prices.
 
 The scripts in test/ need Python 3. They follow the printed plans on a separately written
 simulation, and check every figure and warning, with and without gradients. test/sphere.py does so
