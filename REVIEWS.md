@@ -60,3 +60,51 @@ whose true spread over the sphere is 32 ppm, unless another magnet is named.
 - **Should a poor search be warned of?** `--max-pull 0.01` gives 10.69 ppm, where 0.05 gives 3.74.
   Without a limit, one drawn magnet with 12 readings and 60 pockets of one plate each got 7.36 ppm
   at no price, and 0.53 once a limit was added.
+
+## 2027-01-09, at fa91bdc
+**No new bug.** The code hasn't changed, so the two above still stand. This review looked mostly at
+plans without a pull limit, and at the fit. I ran the built program on:
+- 800 drawn magnets from 0.064 to 7 T, with and without a fit, with symmetric fields full of ties,
+  coarse readings, thin plates and free iron. The solver never failed, and none took 30 s.
+- About 1,800 fields that were built from a known answer, and 400 magnets whose plans I compared
+  across prices, capacities and the order of the rows.
+- Three passes in a row, and slips in one reading, measuring the true field after each plan.
+- One tray, two, and one for each pocket, under a limit. 40,000 readings took 84 s, and 6,000 pockets
+  149 s, both far beyond the README's largest magnet.
+- Odd names and numbers, quotes in a column of notes, other encodings, and a full disk.
+
+Nothing panicked. The README's figures for the example are what the program prints.
+
+### For the owner to decide
+Each is a gap that README.md or NOTES.md names, or is close to one. `Magnet` is as above, and a true
+spread is its `true_spread()`.
+- **Should every plan without a fit get a warning?** Counting points misses an ordinary map of 24
+  planes by 12 angles. `Magnet(16, 15, 24, angles=12, seed=2).shim()` has 288 points for 240 pockets.
+  It predicts 1.51 ppm with no warning, and leaves 102. Two more passes confirm the good figure and
+  leave it there. `--degree 12 --order 5` leaves 6.5. Three more such magnets were left at 45 to 77.
+- **Should the search do better where a few pockets would mend the field?** Here, filling 20 pockets
+  to 15 plates leaves 0.61 ppm, and `--rework-price 0.1` finds just that.
+
+      m = Magnet(24, 24, 24, most_plates=10, steel=0, seed=68)
+      m.plate_mm3 = 1000
+      for key in random.Random(68).sample(list(m.pockets), 20):
+          m.field = m.field_after(key, m.plates[key] - 15)
+      m.shim()
+
+  The default prices open 149 pockets and leave 2.80 ppm. With rework free, it's 331 and 3.80. At
+  the default prices, that plan's spread and price are 2.4 times the better one's, where the README
+  says "up to half as high again". 79 of 100 seeds were over that, and another known answer reached
+  3.3 times. With plates of 200 cubic mm it was 2 of 20, and with the steel's field none of 80.
+- **Should a smaller slip be warned of?** On the example, one reading that's out by 0.0001 T gets no
+  warning. In eight tries, the plan added 272 to 1,015 plates in place of 97, and took the true
+  spread from 32 ppm to between 89 and 125.
+- **Should a fit with few readings to spare be trusted to show a slip?** Take
+  `Magnet(24, 24, 12, angles=11)` with `--degree 11 --order 5`, as the README advises. Adding
+  0.00002 T to line 62 gives a worst misfit of 0.97 ppm, on line 51, and no warning. The plan
+  predicts 2.47 ppm and leaves 16.5, against 4.9 without the slip. A warning can also name a good
+  line: on the map of 13 by 12, adding 0.00001 T to line 80 gives "Check line 92".
+- **Should a slip that takes a pocket out of its tray be caught?** Both of these pass
+  `--max-pull 12` on the example, with no warning.
+  - With tray `01` for `1` on line 9, there's a ninth tray, and tray 1 is truly left at 13.8 N.
+  - With a column of notes, and a bare `"` for "ditto" on lines 8 and 9, line 9 is read as part of a
+    note. Its pocket is dropped, and tray 1 is truly left at 12.6 N.
