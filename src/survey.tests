@@ -195,3 +195,12 @@ test "a row that's copied whole is refused as a pocket that's listed twice" {
   expect pockets_refusal("{pocket_columns}A,1,350,0,0,9,0\nA,1,350,0,0,9,0")
     == "line 3: this pocket is already on line 2"
 }
+
+test "a missing column is reported on the header's line, and a bad cell on its own" {
+  expect readings_refusal("x_mm,y_mm,z_mm,field\n200,0,0,1.500025\n-200,0,0,1.5\n")
+    == "line 1: field_t: there's no column with this name"
+  expect pockets_refusal("\n\ntray,pocket,x_mm,y_mm,z_mm,room,plates\n\n1,1,360,0,0,6,1\n")
+    == "line 3: capacity: there's no column with this name"
+  expect readings_refusal("{reading_columns}200,0,0,1.500025\n-200,0,0,\n")
+    .starts_with("line 3: field_t: ")
+}
