@@ -204,3 +204,49 @@ test "a missing column is reported on the header's line, and a bad cell on its o
   expect readings_refusal("{reading_columns}200,0,0,1.500025\n-200,0,0,\n")
     .starts_with("line 3: field_t: ")
 }
+
+type Blanks = Int where 0 <= it <= 3
+type Mistake = renamed_column | dropped_name | repeated_name | bad_cell | extra_cell
+
+test "wherever one line is spoiled, the refusal names that line" (
+  is_pockets: Bool,
+  mistake: Mistake,
+  column: u8,
+  row: Bool,
+  blanks: [Blanks; 3],
+  has_returns: Bool,
+) {
+  lines: List<Text> = if is_pockets {
+    [pocket_columns.trim(), "A,1,350,0,0,9,0", "A,2,350,0,50,9,0"]
+  } else {
+    [reading_columns.trim(), "0,0,1,1.5", "0,0,2,1.5"]
+  }
+
+  spoiled = if mistake is :bad_cell | :extra_cell {
+    if row { 1 } else { 2 }
+  } else {
+    0
+  }
+
+  var cells = lines[spoiled].split(',').map(cell => "{cell}")
+  at = Int(column) % cells.size
+  match mistake {
+    :renamed_column => cells[at] = "notes"
+    :dropped_name => _ = cells.remove(at)
+    :repeated_name => cells.push(cells[at].upper_ascii())
+    :bad_cell => cells[at] = ""
+    :extra_cell => cells.insert(at, "1")
+  }
+
+  end = if has_returns { "\r\n" } else { "\n" }
+  var text = "", line = 0
+  for index, good in lines {
+    text.add(end.repeat(blanks[index]))
+    if index == spoiled { line = text.count("\n") + 1 }
+    text.add((if index == spoiled { cells.join(",") } else { good }) + end)
+  }
+
+  expect (if is_pockets { pockets_refusal(text) } else { readings_refusal(text) }).starts_with(
+    "line {line}: "
+  )
+}
