@@ -40,6 +40,8 @@
 - Trays and pockets are printed in the order of the pockets file. Their names are case-sensitive.
 - Column names may be in any order and case, but no two may be the same. Other columns are ignored,
   and cells are trimmed.
+- A missing column is refused on the header's line, counting blank lines, before any row is read.
+  A bad cell is refused on its own line.
 - These are refused: fewer than two readings, no pockets, a pocket that's listed twice or is
   overfull, and gradients for only some pockets.
 - Two trays, or two pockets in a tray, are refused if their names differ only in invisible

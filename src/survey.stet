@@ -77,6 +77,7 @@ pub type Error =
   | too_few_readings
   | no_pockets
   | bad_csv(csv.ParseError)
+  | missing_column(line: Int, column: Text)
   | bad_cell(csv.RecordError)
   | overfull(line: Int)
   | repeated_pocket(line: Int, first_line: Int)
@@ -90,6 +91,7 @@ Error is Shown {
       :too_few_readings => "a spread needs at least two readings"
       :no_pockets => "there are no pockets"
       :bad_csv(e) => "line {e.line}: {e.kind.message()}"
+      :missing_column(line, column) => "line {line}: {column}: there's no column with this name"
       :bad_cell(e) => "line {e.line}: {e.column}: {system.unquoted_line("{e.message}")}"
       :overfull(line) => "line {line}: the pocket has more plates than its capacity"
       :repeated_pocket(line, first) => "line {line}: this pocket is already on line {first}"
@@ -123,6 +125,13 @@ fn each_row<T: csv.Csv + Owned, E>(text: Str, handle: fn(T, Int) fails E) {
   var reader = csv.named_reader(text, ',') catch e { fail Error.bad_csv(e) }
   reader.rename_columns(name => name.trim().lower_ascii()) catch e { fail Error.bad_csv(e) }
   options = csv.RecordOptions { allow_missing: ["gradient_t_per_m"], trim_cells: true }
+
+  // Decoding would blame the first row for this. An empty file has no header to blame.
+  for column in csv.column_names<T>() {
+    if reader.names.is_empty() or reader.names.has(column) { continue }
+    if not options.allow_missing.has(column) { fail Error.missing_column(reader.line, column) }
+  }
+
   loop {
     has_row = reader.next() catch e { fail Error.bad_csv(e) }
     if not has_row { return }
