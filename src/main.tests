@@ -390,6 +390,17 @@ test "a reading is stray only if it's more than 10 ppm outside the band" with sc
   })
 }
 
+const no_fit_warning = "Warning: without --degree, these figures are only for the points read."
+  + " The field between them may be much worse."
+
+test "figures without a fit are warned of, though there are more points than pockets"
+    with scenarios {
+  with_files(() => {
+    outcome = shim(four_by_four, two_pockets, "--rework-price {each(0, 1000)}")
+    expect warnings_in(outcome) == [no_fit_warning]
+  })
+}
+
 const three_pockets = "1,1,360,0,0,3,1\n2,1,-360,0,0,3,2\n3,1,0,360,0,3,0\n"
 
 test "too few points are warned of last, however often they were read" with scenarios {
