@@ -9,8 +9,14 @@ import ./survey { Pocket }
 import ./trays { Tray, lists_its_changes, trays_of }
 import ./warnings { Warning, warnings_for }
 
+const no_fit_warning = "Warning: without --degree, these figures are only for the points read."
+  + " The field between them may be much worse.\n"
+
 pub fn report(plan: Plan) -> Text {
   claim result.starts_with(warning_lines(warnings_for(plan)))
+
+  // No figures come without a fit and without the warning that they're only for the points read.
+  claim if plan.magnet.fit is none { result.contains(no_fit_warning) }
 
   warnings = warning_lines(warnings_for(plan))
   trays = trays_of(plan)

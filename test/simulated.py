@@ -181,7 +181,7 @@ class Magnet:
         assert list(changes) == [key for keys in self.trays().values() for key in keys if key in changes]
         return changes
 
-    def expected_warnings(self, field_before, changes):
+    def expected_warnings(self, field_before):
         fields = [Fraction(str(value)) for value in field_before[: len(self.points)]]
         tenth, ten_ppm = len(fields) // 10, statistics.mean(fields) / 100_000
         low, *_, high = sorted(fields)[tenth : len(fields) - tenth]
@@ -192,10 +192,9 @@ class Magnet:
             if len(fields) >= 20 and not low - margin <= value <= high + margin
         ]
 
-        points, pockets = len(set(self.points)), sum(room > 0 for room in self.capacities.values())
-        if changes and points < pockets and not self.sphere:
-            risk = "The field between the points may get worse."
-            warnings.append(f"Warning: fewer points ({points}) than pockets ({pockets}). {risk}")
+        if not self.sphere:
+            risk = "The field between them may be much worse."
+            warnings.append(f"Warning: without --degree, these figures are only for the points read. {risk}")
         return warnings
 
     def check_summary(self, summary, changes):
@@ -292,7 +291,7 @@ class Magnet:
         changes = self.follow(sections)
         assert not changes or spread(self.field) < spread(field_before)
         assert not changes or not self.trays_over_limit(self.plates)
-        expected = self.expected_warnings(field_before, changes)
+        expected = self.expected_warnings(field_before)
         if harmonics:
             expected += self.check_fit(over_sphere, len(fitted.terms(*harmonics)), misfits, field_before)
         expected += [

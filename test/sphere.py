@@ -8,6 +8,10 @@ from simulated import Magnet
 magnet = Magnet(trays=24, slots=24, rings=13, angles=12)
 assert magnet.shim() < 2 and magnet.true_spread() > 30
 
+# So does one with more points than pockets, and the next pass leaves it so. Both have to warn.
+magnet = Magnet(trays=16, slots=15, rings=24, angles=12, seed=2)
+assert magnet.shim() < 2 and magnet.shim() < 2 and magnet.true_spread() > 30
+
 magnet = Magnet(trays=24, slots=24, rings=13, angles=12)
 assert magnet.shim(degree=12, order=5) < 3 and magnet.true_spread() < 5
 assert magnet.last_seconds < 60, magnet.last_seconds
