@@ -23,6 +23,7 @@
 9. I never get a plan from a fit that the readings can't support.
 10. I'm never told to make changes that leave any tray over my limit.
 11. A limit that the plan would keep anyway doesn't change the plan.
+12. I never get figures without a fit and without the warning that they're only for the points read.
 
 ## Other rules
 - Rework is counted in pockets opened, and not in trays drawn out.

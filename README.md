@@ -9,6 +9,8 @@ pull on each tray.
 
 The example is a simulated magnet. Its plan, shortened:
 
+    Warning: without --degree, these figures are only for the points read. The field between them may be much worse.
+
     Change 40 pockets in 8 trays. Plates to add: 97, to remove: 73.
 
     Tray 1
@@ -143,14 +145,11 @@ the band's width, and by more than 10 ppm.
 A small slip in a reading isn't noticed. Nor is any slip among fewer than 20 readings, or one that's
 shared by more than a tenth of them.
 
-**Too few points get a warning,** if there's no fit and the plan changes something. The prediction
-is then only for the points that were read, and it can look excellent while the field between them
-gets worse. So the different positions that were read are counted against the pockets whose capacity
-is above 0.
+**Every report without a fit gets a warning,** after any for stray readings and even if the trays
+are left alone. Its figures can look excellent while the field between the points is poor, however
+many there are. A map of 24 planes by 12 angles, for 240 pockets, predicts 1.51 ppm and leaves 102.
 
-    Warning: fewer points (64) than pockets (576). The field between the points may get worse.
-
-Enough points, badly placed, can still hide a poor field.
+    Warning: without --degree, these figures are only for the points read. The field between them may be much worse.
 
 Warnings come first in the report, on standard output, and never change the plan or the exit code.
 
@@ -190,7 +189,7 @@ Nothing has been tried on a real magnet.
 | The report begins with its warnings, and those of the pull limit come last. | Their words, their order otherwise, that each comes once, and numbering the lines |
 | A tray gets a warning just when its pull now is over the limit. | Working out the pulls, as above |
 | Every stray reading gets a warning. | Taking a reading's digits as a whole number, and that no other reading gets one |
-| With no fit, a plan that changes something from too few points gets a warning, with both counts. | That no other plan gets one |
+| Every report without a fit has the warning that its figures are only for the points read. | That no other report has it |
 | A poor fit gets a warning. It goes by the largest misfit, and names the first line whose misfit prints the same. | That no other fit gets one, working out each misfit and its ppm, and printing the sphere's table and the line under it |
 
 These rules are checked on every run, and it's proved that no plan gets past the check:

@@ -5,6 +5,9 @@ import server/scenarios { CommandResult, run_command }
 // With these plates, each one in a pocket takes 1 ppm from the reading beside it.
 const plates = "--plate-volume 6.283185 --saturation 2"
 
+const no_fit_warning = "Warning: without --degree, these figures are only for the points read."
+  + " The field between them may be much worse."
+
 fn with_files(scene: fn()) {
   columns = "tray,pocket,x_mm,y_mm,z_mm,capacity,plates\n"
   pockets = "{columns}A,1,200,0,0,10,0\nB,1,-200,0,0,10,3\n"
@@ -29,6 +32,8 @@ fn refusal(message: Str) -> CommandResult {
 
 test "it prints a plan" with scenarios {
   expected = """
+    {no_fit_warning}
+
     Change 2 pockets in 2 trays. Plates to add: 1, to remove: 3.
 
     Tray A
@@ -58,16 +63,19 @@ test "it prints a plan" with scenarios {
 test "the prices decide what's worth doing" with scenarios {
   with_files(() => {
     command = "tilted pockets {plates}"
-    expect run_command(command).stdout.starts_with("Change 1 pocket in 1 tray. Plates to add: 4,")
+    expect run_command(command).stdout
+      .starts_with("{no_fit_warning}\n\nChange 1 pocket in 1 tray. Plates to add: 4,")
     expect run_command("{command} --iron-price 1e5").stdout.contains("to add: 0, to remove: 3.")
-    expect run_command("{command} --rework-price 4").stdout.starts_with("Leave the trays alone")
+    expect run_command("{command} --rework-price 4").stdout
+      .starts_with("{no_fit_warning}\n\nLeave the trays alone")
   })
 }
 
 test "an even field is left alone" with scenarios {
   with_files(() => {
     outcome = run_command("even pockets {plates}")
-    expect outcome.exit_code == 0 and outcome.stdout.starts_with("Leave the trays alone")
+    expect outcome.exit_code == 0
+      and outcome.stdout.starts_with("{no_fit_warning}\n\nLeave the trays alone")
   })
 }
 
@@ -105,7 +113,8 @@ test "there's a plan only if no figure is in one of these wrong units" with scen
     plate = "--plate-volume {20.0 * volume} --saturation {2.15 * saturation}"
     outcome = run_command("readings pockets {plate}")
     if is_right {
-      expect outcome.exit_code == 0 and outcome.stdout.starts_with("Change 1 pocket")
+      expect outcome.exit_code == 0
+        and outcome.stdout.starts_with("{no_fit_warning}\n\nChange 1 pocket")
     } else {
       has_bad_option = volume != 1.0 or saturation != 1.0
       expect outcome.exit_code == (if has_bad_option { 2 } else { 1 }) and outcome.stdout == ""
@@ -151,6 +160,8 @@ test "readings that contradict the stated field or sphere get no plan" with scen
 
 test "a magnet over 12 T gets a plan once its field is stated" with scenarios {
   expected = """
+    {no_fit_warning}
+
     Change 1 pocket in 1 tray. Plates to add: 3, to remove: 0.
 
     Tray 1
@@ -296,6 +307,7 @@ test "each stray reading is warned of, and is still used in the plan" with scena
   expected = """
     Warning: the reading on line 5 is far from the rest. Check it first.
     Warning: the reading on line 21 is far from the rest. Check it first.
+    {no_fit_warning}
 
     Change 1 pocket in 1 tray. Plates to add: 2, to remove: 0.
 
@@ -377,21 +389,19 @@ test "every stray reading is warned of by its line, and no other is" (
 
   with_files(() => {
     outcome = shim(readings, one_pocket, "--rework-price {each(0, 1000)}")
-    expect warnings_in(outcome) == expected
+    expect warnings_in(outcome) == expected + [no_fit_warning]
   })
 }
 
 test "a reading is stray only if it's more than 10 ppm outside the band" with scenarios {
   band = "200,0,0,9.4\n".repeat(18)
   with_files(() => {
-    expect warnings_in(shim("{band}0,200,0,9.400094\n0,0,200,9.399906\n", one_pocket)) == []
+    expect warnings_in(shim("{band}0,200,0,9.400094\n0,0,200,9.399906\n", one_pocket))
+      == [no_fit_warning]
     expect warnings_in(shim("{band}0,200,0,9.400094001\n0,0,200,9.399905999\n", one_pocket))
-      == [stray_warning(20), stray_warning(21)]
+      == [stray_warning(20), stray_warning(21), no_fit_warning]
   })
 }
-
-const no_fit_warning = "Warning: without --degree, these figures are only for the points read."
-  + " The field between them may be much worse."
 
 test "figures without a fit are warned of, though there are more points than pockets"
     with scenarios {
@@ -403,11 +413,11 @@ test "figures without a fit are warned of, though there are more points than poc
 
 const three_pockets = "1,1,360,0,0,3,1\n2,1,-360,0,0,3,2\n3,1,0,360,0,3,0\n"
 
-test "too few points are warned of last, however often they were read" with scenarios {
+test "the lack of a fit is warned of after a stray reading" with scenarios {
   readings = "200,0,0,1.500025\n-200,0,0,1.5\n".repeat(9) + "200,0,0,1.501025\n-200,0,0,1.5\n"
   expected = """
     Warning: the reading on line 20 is far from the rest. Check it first.
-    Warning: fewer points (2) than pockets (3). The field between the points may get worse.
+    {no_fit_warning}
 
     Change 2 pockets in 2 trays. Plates to add: 2, to remove: 2.
 
@@ -435,8 +445,10 @@ test "too few points are warned of last, however often they were read" with scen
   })
 }
 
-test "too few points aren't warned of when the trays are left alone" with scenarios {
+test "the lack of a fit is warned of even when the trays are left alone" with scenarios {
   expected = """
+    {no_fit_warning}
+
     Leave the trays alone: no change found beats the present field by enough to be worth its iron and rework.
 
     Field at 2 readings         now  predicted
@@ -470,7 +482,7 @@ type Points = List<(Point, Bool)> where 2 <= it.size <= 8
 type Capacity = Int where 0 <= it <= 3
 type Capacities = List<Capacity> where 1 <= it.size <= 7
 
-test "a change is warned of just when there are fewer points than pockets that can hold a plate" (
+test "any number of points is warned of without a fit, and counted by position with one" (
   points: Points,
   capacities: Capacities,
 ) with scenarios {
@@ -482,14 +494,11 @@ test "a change is warned of just when there are fewer points than pockets that c
 
   for at, capacity in capacities { pockets.add("1,{at},360,0,{10 * at},{capacity},0\n") }
 
-  usable = capacities.count(capacity => capacity != 0)
-  warning = "Warning: fewer points ({different.size}) than pockets ({usable})."
-    + " The field between the points may get worse."
-
   with_files(() => {
     outcome = shim(readings, pockets, "--rework-price {each(0, 1000)}")
-    applies = different.size < usable and not outcome.stdout.contains("Leave the trays alone")
-    expect warnings_in(outcome).join("\n") == if applies { warning } else { "" }
+    expect warnings_in(outcome) == [no_fit_warning]
+    expect shim(readings, pockets, "--degree 2")
+      == unsupported("it needs more points than its 9 terms, and has {different.size}")
   })
 }
 
@@ -500,7 +509,7 @@ test "a reading is stray only if it's more than three widths outside the band" w
   past = each(0, 1)
   with_files(() => {
     outliers = "0,200,0,{low + 400_000 + past}e-9\n0,0,200,{low - 300_000 - past}e-9\n"
-    expect warnings_in(shim(band + outliers, one_pocket)).size == 2 * past
+    expect warnings_in(shim(band + outliers, one_pocket)).size == 2 * past + 1
   })
 }
 
@@ -508,11 +517,10 @@ test "it takes 20 readings to call one stray" with scenarios {
   count = each(19, 20)
   with_files(() => {
     outcome = shim("200,0,0,1.5\n".repeat(count - 1) + "0,200,0,1.4\n", one_pocket)
-    expect warnings_in(outcome).size == count - 19
+    expect warnings_in(outcome).size == count - 18
   })
 }
 
-// There are fewer points than pockets, which isn't warned of with a fit.
 test "with a fit, the plan evens the whole sphere" with scenarios {
   readings = """
     200,0,0,1.50004
@@ -637,6 +645,8 @@ test "plates that spoil the field between even readings are taken out, given a f
     """
 
   unfitted = """
+    {no_fit_warning}
+
     Leave the trays alone: no change found beats the present field by enough to be worth its iron and rework.
 
     Field at 10 readings        now  predicted
@@ -855,6 +865,8 @@ test "another tray makes up for the plates that one can't take" with scenarios {
     """
 
   expected = """
+    {no_fit_warning}
+
     Change 2 pockets in 2 trays. Plates to add: 5, to remove: 0.
 
     Tray A
@@ -893,6 +905,8 @@ test "the limit holds toward -z too" with scenarios {
     """
 
   expected = """
+    {no_fit_warning}
+
     Change 1 pocket in 1 tray. Plates to add: 1, to remove: 0.
 
     Tray A
@@ -927,6 +941,8 @@ test "plates that pull opposite ways cancel" with scenarios {
     """
 
   expected = """
+    {no_fit_warning}
+
     Change 2 pockets in 1 tray. Plates to add: 9, to remove: 0.
 
     Tray A
@@ -962,6 +978,7 @@ test "each tray that's over the limit is warned of, and is brought within it" wi
     """
 
   expected = """
+    {no_fit_warning}
     Warning: tray B is over the pull limit now. Take care drawing it out.
     Warning: tray A is over the pull limit now. Take care drawing it out.
 
@@ -1005,6 +1022,7 @@ test "a change that the limit needs doesn't have to earn its price" with scenari
     """
 
   expected = """
+    {no_fit_warning}
     Warning: tray A is over the pull limit now. Take care drawing it out.
 
     Change 1 pocket in 1 tray. Plates to add: 0, to remove: 2.
@@ -1110,7 +1128,7 @@ test "a tray that's over the limit is only warned of, if mending it can't even t
   with_files(() => {
     outcome = shim_pulled(readings, "A,1,360,0,0,8,5,2\n", "--max-pull 12")
     expect warnings_in(outcome)
-      == ["Warning: tray A is over the pull limit now. Take care drawing it out."]
+      == [no_fit_warning, "Warning: tray A is over the pull limit now. Take care drawing it out."]
     expect outcome.stdout.contains("Leave the trays alone")
   })
 }

@@ -21,22 +21,43 @@ pub fn report(plan: Plan) -> Text {
   warnings = warning_lines(warnings_for(plan))
   trays = trays_of(plan)
   sections = [changes(plan, trays), evenness(plan), pulls(plan.magnet, trays)].join("\n")
-  if warnings.is_empty() { sections } else { "{warnings}\n{sections}" }
+  text = if warnings.is_empty() { sections } else { "{warnings}\n{sections}" }
+  proof keeps_part(text.bytes, warnings.bytes, 0, no_fit_warning.bytes)
+  text
+}
+
+// What's in one section of a text is in the whole of it.
+proof fn keeps_part(text: [u8], section: [u8], at: Int, part: [u8]) {
+  claim if appears_at(text, section, at) and section.contains(part) { text.contains(part) }
+
+  prove every from in 0..=section.size {
+    if appears_at(text, section, at) and appears_at(section, part, from) {
+      appears_at(text, part, at + from)
+    }
+  }
 }
 
 fn warning_lines(warnings: [Warning]) -> Text {
   claim result.bytes == warnings.flat_map(warning => warning_line(warning).bytes)
+  claim if warnings.has(:no_fit) { result.contains(no_fit_warning) }
 
   var lines = ""
-  for warning in warnings { lines.add(warning_line(warning)) }
+  for at, warning in warnings {
+    invariant if warnings[..at].has(:no_fit) { lines.contains(no_fit_warning) }
+
+    spec before = lines
+    lines.add(warning_line(warning))
+    proof keeps_part(lines.bytes, before.bytes, 0, no_fit_warning.bytes)
+    prove if warning is :no_fit { appears_at(lines.bytes, no_fit_warning.bytes, before.size) }
+  }
+
   lines
 }
 
 fn warning_line(warning: Warning) -> Text {
   match warning {
     :stray(line) => "Warning: the reading on line {line} is far from the rest. Check it first.\n"
-    :few_points(points, pockets) => "Warning: fewer points ({points}) than pockets ({pockets})."
-      + " The field between the points may get worse.\n"
+    :no_fit => no_fit_warning
     :poor_fit(line) =>
       "Warning: the fit is poor. Check line {line}, or raise --degree or --order.\n"
     :over_limit(tray) =>

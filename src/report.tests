@@ -19,8 +19,7 @@ fn three_trays() -> Magnet {
 test "changes are grouped by tray, and the pull is that of the new counts" {
   magnet = three_trays()
   expect report(Plan(magnet, [3, 1, 1, 10])) == """
-    Warning: fewer points (2) than pockets (4). The field between the points may get worse.
-
+    {no_fit_warning}
     Change 3 pockets in 2 trays. Plates to add: 12, to remove: 2.
 
     Tray right
@@ -47,6 +46,7 @@ test "changes are grouped by tray, and the pull is that of the new counts" {
 test "a plan with no changes says so, and without gradients the pull is a bound" {
   magnet = seesaw(4.0, right_plates: 10)
   expect report(Plan(magnet, [0, 0])) == """
+    {no_fit_warning}
     Leave the trays alone: no change found beats the present field by enough to be worth its iron and rework.
 
     Field at 2 readings         now  predicted
@@ -103,19 +103,19 @@ fn over_limit(tray: Str) -> Text {
 
 test "trays that are over the limit now are warned of last, in the file's order" {
   magnet = three_trays()
-  few_points =
-    "Warning: fewer points (2) than pockets (4). The field between the points may get worse.\n"
   expect report(Plan(magnet, [1, 1, 1, 3], 0.9))
-    .starts_with("{few_points}{over_limit("right")}{over_limit("left")}\nChange 2 pockets")
+    .starts_with("{no_fit_warning}{over_limit("right")}{over_limit("left")}\nChange 2 pockets")
   expect report(Plan(magnet, [1, 1, 1, 0], 1.6)) == report(Plan(magnet, [1, 1, 1, 0]))
 }
 
 test "the warning goes by the pull before rounding, even if the trays are left alone" {
   magnet = three_trays()
-  expect report(Plan(magnet, [1, 3, 1, 0], 1.499)).starts_with("{over_limit("left")}\nLeave the")
+  expect report(Plan(magnet, [1, 3, 1, 0], 1.499))
+    .starts_with("{no_fit_warning}{over_limit("left")}\nLeave the")
 
   just_enough = -trays_of(Plan(magnet, [1, 3, 1, 0]))[1].pull_now
-  expect report(Plan(magnet, [1, 3, 1, 0], just_enough)).starts_with("Leave the trays alone")
+  expect report(Plan(magnet, [1, 3, 1, 0], just_enough))
+    .starts_with("{no_fit_warning}\nLeave the trays alone")
 }
 
 test "a name can't forge an instruction from within a warning" {
@@ -123,7 +123,8 @@ test "a name can't forge an instruction from within a warning" {
   forged = pocket("A\n  pocket 9  remove  9", "1", 200.0, 0.0, 0.0, 2)
   magnet = pulled(Magnet(readings, [forged], unit_plate), [1.0])
   printed = report(Plan(magnet, [2], 1.0))
-  expect printed.starts_with("Warning: tray A") and not printed.contains("\n  pocket 9")
+  expect printed.starts_with("{no_fit_warning}Warning: tray A")
+    and not printed.contains("\n  pocket 9")
 }
 
 // With few names, trays are interleaved and have pockets of the same name.
@@ -159,14 +160,6 @@ fn expected_changes(slots: [Slot], trays: [Rack]) -> List<Text> {
   removed = slots.sum(slot => max(slot.before - slot.after, 0))
   places = "{pockets} in {opened.with_noun("tray", "trays")}"
   lines.insert(0, "Change {places}. Plates to add: {added}, to remove: {removed}.")
-  if slots.size > 2 {
-    lines.insert(
-      0,
-      "Warning: fewer points (2) than pockets ({slots.size})."
-        + " The field between the points may get worse.",
-    )
-  }
-
   lines
 }
 
@@ -210,10 +203,11 @@ test "the printed changes and pulls agree with a plain model" (slots: Slots, has
   for slot in slots { trays.push_unique(slot.tray) }
 
   field = lines.find("Field at 2 readings now predicted") else panic("the field is always shown")
+  expect lines[0] == no_fit_warning.trim()
   if slots.all(slot => slot.before == slot.after) {
-    expect field == 1 and lines[0].starts_with("Leave the trays alone")
+    expect field == 2 and lines[1].starts_with("Leave the trays alone")
   } else {
-    expect lines[..field] == expected_changes(slots, trays)
+    expect lines[1..field] == expected_changes(slots, trays)
   }
 
   expect lines[field + 4].starts_with(if has_gradients { "Pull on" } else { "Most pull on" })

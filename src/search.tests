@@ -226,12 +226,10 @@ test "any magnet that's accepted gets a plan, and that can be printed" (
 
   magnet = Magnet(readings, pockets, plate) catch :too_strong | :too_heavy { return }
   printed = report(find_plan(magnet, prices))
-  points = Set.of(odd_readings.map(odd => (odd.x, odd.z))).size
-  usable = pockets.count(one => one.capacity > 0)
-  warning = "Warning: fewer points ({points}) than pockets ({usable})."
-    + " The field between the points may get worse.\n\n"
-  expect printed.starts_with(if points < usable { "{warning}Change" } else { "Change" })
-    or printed.starts_with("Leave the trays alone")
+  warning = "Warning: without --degree, these figures are only for the points read."
+    + " The field between them may be much worse.\n\n"
+  expect printed.starts_with("{warning}Change")
+    or printed.starts_with("{warning}Leave the trays alone")
   expect not printed.contains("NaN") and not printed.contains("inf")
 
   limited = report(find_plan(magnet, prices, max_pull))

@@ -2,8 +2,8 @@
 // change it.
 
 import ./misfit { worst_misfit }
-import ./plan { Plan, changes_nothing, spread }
-import ./survey { Reading, Tesla, count_points, different_positions }
+import ./plan { Plan, spread }
+import ./survey { Reading, Tesla }
 import ./trays { trays_of }
 
 // Fewer readings say too little of what's usual.
@@ -11,14 +11,11 @@ const min_readings = 20
 
 type ExactTesla = Decimal(15)
 
-pub type Warning =
-  | stray(line: Int)
-  | few_points(points: Int, pockets: Int)
-  | poor_fit(line: Int)
-  | over_limit(tray: Text)
+pub type Warning = stray(line: Int) | no_fit | poor_fit(line: Int) | over_limit(tray: Text)
 
 pub fn warnings_for(plan: Plan) -> List<Warning> {
   claim result == doubts(plan) + trays_over_limit(plan).map(tray => Warning.over_limit(tray))
+  claim if plan.magnet.fit is none { result.has(:no_fit) }
 
   doubts(plan) + trays_over_limit(plan).map(tray => Warning.over_limit(tray))
 }
@@ -42,11 +39,7 @@ fn doubts(plan: Plan) -> List<Warning> {
     if is_stray(reading, readings) { result.has(:stray(reading.line)) }
   }
 
-  claim (result.last() is some(:few_points(_, _))) == has_too_few_points(plan)
-  claim if result.last() is some(:few_points(points, pockets)) {
-    points == different_positions(readings) and pockets == usable_pockets(plan)
-  }
-
+  claim (result.last() is some(:no_fit)) == (plan.magnet.fit is none)
   claim (result.last() is some(:poor_fit(_))) == has_poor_fit(plan)
   claim if result.last() is some(:poor_fit(line)) and plan.magnet.fit is some(fit) {
     line == worst_misfit(plan.magnet, fit).line
@@ -54,19 +47,11 @@ fn doubts(plan: Plan) -> List<Warning> {
 
   magnet = plan.magnet
   var warnings = stray_lines(magnet.readings).map(line => Warning.stray(line))
-  if magnet.fit is some(fit) {
-    worst = worst_misfit(magnet, fit)
-    if magnet.ppm(worst.size) > 1.0 and 10 * i128(worst.size) > spread(plan.field) {
-      warnings.push(:poor_fit(worst.line))
-    }
+  fit = magnet.fit else return warnings + [:no_fit]
 
-    return warnings
-  }
-
-  points = count_points(magnet.readings)
-  pockets = magnet.pockets.count(pocket => pocket.capacity > 0)
-  if points < pockets and plan.counts != magnet.present_counts() {
-    warnings.push(:few_points(points, pockets))
+  worst = worst_misfit(magnet, fit)
+  if magnet.ppm(worst.size) > 1.0 and 10 * i128(worst.size) > spread(plan.field) {
+    warnings.push(:poor_fit(worst.line))
   }
 
   warnings
@@ -78,14 +63,6 @@ spec fn has_poor_fit(plan: Plan) -> Bool {
   worst = worst_misfit(plan.magnet, fit).size
   plan.magnet.ppm(worst) > 1.0 and 10 * worst > spread(plan.field)
 }
-
-spec fn has_too_few_points(plan: Plan) -> Bool {
-  plan.magnet.fit is none
-    and different_positions(plan.magnet.readings) < usable_pockets(plan)
-    and not changes_nothing(plan.magnet, plan.counts)
-}
-
-spec fn usable_pockets(plan: Plan) -> Int { plan.magnet.pockets.count(one => one.capacity != 0) }
 
 // The lines of the readings that are far from the rest, in the file's order.
 fn stray_lines(readings: [Reading]) -> List<Int> {
