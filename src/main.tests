@@ -846,11 +846,11 @@ test "a poor fit is warned of after a stray reading, which is fitted like the re
   })
 }
 
-// Shims a magnet with large plates, whose pockets have gradients.
-fn shim_pulled(readings: Str, pockets: Str, options: Str) -> CommandResult {
+// Shims a magnet whose pockets have gradients, with large plates by default.
+fn shim_pulled(readings: Str, pockets: Str, options: Str, volume: Int = 1000) -> CommandResult {
   scenarios.write_file("r.csv", reading_columns + readings)
   scenarios.write_file("p.csv", "{pocket_columns.trim()},gradient_t_per_m\n{pockets}")
-  run_command("r.csv p.csv --plate-volume 1000 {options}")
+  run_command("r.csv p.csv --plate-volume {volume} {options}")
 }
 
 test "another tray makes up for the plates that one can't take" with scenarios {
@@ -1130,5 +1130,156 @@ test "a tray that's over the limit is only warned of, if mending it can't even t
     expect warnings_in(outcome)
       == [no_fit_warning, "Warning: tray A is over the pull limit now. Take care drawing it out."]
     expect outcome.stdout.contains("Leave the trays alone")
+  })
+}
+
+const unmended =
+  "Leave the trays alone: no change found both keeps the pull limit and evens the field."
+
+test "trays that stay over the limit are named, and the limit is given as the reason"
+    with scenarios {
+  readings = """
+    200.0,0.0,0.0,1.5000012
+    -200.0,0.0,0.0,1.4999991
+    0.0,200.0,0.0,1.5000004
+    0.0,-200.0,0.0,1.5
+    0.0,0.0,200.0,1.4999997
+    0.0,0.0,-200.0,1.5000006
+
+    """
+
+  tables = """
+    Field at 6 readings         now  predicted
+      peak to peak (ppm)       1.40       1.40
+      rms (ppm)                0.45       0.45
+      mean (T)            1.5000002  1.5000002
+
+    Pull on each tray when seated, in newtons toward +z
+      tray  plates  iron (kg)  pull now  pull after
+      B          6      0.047      20.5        20.5
+      C          1      0.008       0.2         0.2
+      A          5      0.039     -17.1       -17.1
+
+    """
+
+  over = """
+    {no_fit_warning}
+    Warning: tray B is over the pull limit now. Take care drawing it out.
+    Warning: tray A is over the pull limit now. Take care drawing it out.
+
+    {unmended}
+    Tray B stays over the pull limit.
+    Tray A stays over the pull limit.
+
+    {tables}
+    """
+
+  within = """
+    {no_fit_warning}
+
+    Leave the trays alone: no change found beats the present field by enough to be worth its iron and rework.
+
+    {tables}
+    """
+
+  pockets =
+    "B,1,350.0,0.0,100.0,8,6,2.0\nC,1,0.0,350.0,0.0,8,1,0.1\nA,1,-350.0,0.0,-200.0,8,5,-2.0\n"
+  with_files(() => {
+    expect shim_pulled(readings, pockets, "--max-pull 7.0") == CommandResult { stdout: over }
+    expect shim_pulled(readings, pockets, "--max-pull 21.0") == CommandResult { stdout: within }
+  })
+}
+
+test "a tray that stays over the limit is named with a fit too" with scenarios {
+  readings = """
+    200.0,0.0,0.0,1.500012
+    -200.0,0.0,0.0,1.499988
+    0.0,200.0,0.0,1.5
+    0.0,-200.0,0.0,1.5
+    0.0,0.0,200.0,1.5
+    0.0,0.0,-200.0,1.5
+    0.0,0.0,0.0,1.5
+
+    """
+
+  expected = """
+    Warning: tray A is over the pull limit now. Take care drawing it out.
+
+    {unmended}
+    Tray A stays over the pull limit.
+
+    Field at 7 readings         now  predicted
+      peak to peak (ppm)      16.00      16.00
+      rms (ppm)                4.28       4.28
+      mean (T)            1.5000000  1.5000000
+
+    Field over the sphere        now  predicted
+      peak to peak (ppm)       16.35      16.35
+      rms (ppm)                 4.71       4.71
+      mean (T)             1.5000000  1.5000000
+    Fit of 4 terms: worst misfit 0.37 ppm, on line 2.
+
+    Pull on each tray when seated, in newtons toward +z
+      tray  plates  iron (kg)  pull now  pull after
+      A          4      0.031      13.7        13.7
+
+    """
+
+  with_files(() => {
+    expect shim_pulled(
+      readings,
+      "A,1,800.0,0.0,0.0,4,4,2.0\n",
+      "--iron-price 0 --rework-price 0 --degree 1 --max-pull 12",
+    ) == CommandResult { stdout: expected }
+  })
+}
+
+test "every warning comes before the trays that stay over the limit" with scenarios {
+  readings = """
+    200.0,0.0,0.0,1.5002
+    190.21,61.8,0.0,1.50001463
+    161.8,117.56,0.0,1.50001357
+    117.56,161.8,0.0,1.50001191
+    61.8,190.21,0.0,1.50000982
+    0.0,200.0,0.0,1.5000075
+    -61.8,190.21,0.0,1.50000518
+    -117.56,161.8,0.0,1.50000309
+    -161.8,117.56,0.0,1.50000143
+    -190.21,61.8,0.0,1.50000037
+    -200.0,0.0,0.0,1.5
+    -190.21,-61.8,0.0,1.50000037
+    -161.8,-117.56,0.0,1.50000143
+    -117.56,-161.8,0.0,1.50000309
+    -61.8,-190.21,0.0,1.50000518
+    0.0,-200.0,0.0,1.5000075
+    61.8,-190.21,0.0,1.50000982
+    117.56,-161.8,0.0,1.50001191
+    161.8,-117.56,0.0,1.50001357
+    190.21,-61.8,0.0,1.50001463
+
+    """
+
+  expected = """
+    Warning: the reading on line 2 is far from the rest. Check it first.
+    {no_fit_warning}
+    Warning: tray 1 is over the pull limit now. Take care drawing it out.
+
+    {unmended}
+    Tray 1 stays over the pull limit.
+
+    Field at 20 readings        now  predicted
+      peak to peak (ppm)     133.33     133.33
+      rms (ppm)               28.23      28.23
+      mean (T)            1.5000167  1.5000167
+
+    Pull on each tray when seated, in newtons toward +z
+      tray  plates  iron (kg)  pull now  pull after
+      1          4      0.006       4.1         4.1
+
+    """
+
+  with_files(() => {
+    expect shim_pulled(readings, "1,1,360.0,0.0,0.0,4,4,3.0\n", "--max-pull 3", 200)
+      == CommandResult { stdout: expected }
   })
 }
