@@ -18,6 +18,13 @@ pub fn report(plan: Plan) -> Text {
   // No figures come without a fit and without the warning that they're only for the points read.
   claim if plan.magnet.fit is none { result.contains(no_fit_warning) }
 
+  // Any tray that will be over the limit, once the report has been followed, is named as such.
+  claim if plan.max_pull is some(newtons) {
+    every tray in trays_of(plan) {
+      -newtons <= tray.pull_after <= newtons or result.contains(stays_over(tray.name))
+    }
+  }
+
   warnings = warning_lines(warnings_for(plan))
   trays = trays_of(plan)
   sections = [changes(plan, trays), evenness(plan), pulls(plan.magnet, trays)].join("\n")
@@ -64,6 +71,8 @@ fn warning_line(warning: Warning) -> Text {
       safe_line("Warning: tray {tray} is over the pull limit now. Take care drawing it out.")
   }
 }
+
+fn stays_over(tray: Str) -> Text { safe_line("Tray {tray} stays over the pull limit.") }
 
 // It's a table of one cell, so that a name is made safe to print in the same way everywhere.
 fn safe_line(text: Str) -> Text { unicode.format_table([[text]], [:left]) }

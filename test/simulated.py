@@ -198,8 +198,11 @@ class Magnet:
         return warnings
 
     def check_summary(self, summary, changes):
+        stays = "".join(f"\nTray {tray} stays over the pull limit." for tray in self.trays_over_limit(self.plates))
         if not changes:
-            assert summary.startswith("Leave the trays alone"), summary
+            of_prices = "beats the present field by enough to be worth its iron and rework."
+            reason = f"both keeps the pull limit and evens the field.{stays}" if stays else of_prices
+            assert summary == f"Leave the trays alone: no change found {reason}", summary
             return
 
         places = f"{counted(len(changes), 'pocket')} in {counted(len({key[0] for key in changes}), 'tray')}"
