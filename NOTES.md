@@ -1,12 +1,7 @@
 # Notes
 
 ## Open questions
-- Should a tray that's over `--max-pull` be brought within it even if the field gets no more even?
-  The ticket says that such a tray is brought within the limit, and that the limit comes before the
-  prices. It doesn't mention rule 4, or SPEC.md's "If no change found beats the present field, the
-  trays are left alone", so those still hold. If no counts are found that both keep the limit and
-  lower the spread, the trays are left alone, with exit 0 and the warning for each tray that's over.
-  That's likeliest on a magnet that has just been shimmed without the limit.
+None.
 
 ## Rules that must always hold
 1. Every pocket ends up with a whole number of plates, from none up to its capacity.
@@ -15,7 +10,8 @@
 3. The predicted field and pull are those of the whole plates in the plan, and not of the linear
    program's fractions.
 4. I'm only told to touch the trays if the predicted spread is less than the present one. With
-   a fit, that's the spread over the sphere, with the plan's whole plates.
+   a fit, that's the spread over the sphere, with the plan's whole plates. That holds even if a tray
+   is over my limit, and the exit code is then 0.
 5. A file that can't describe a magnet is refused with the reason, and gives no plan.
 6. I never get a plan for readings that contradict the field or the sphere that I stated.
 7. A warning never changes the plan, its figures or the exit code.
@@ -24,6 +20,8 @@
 10. I'm never told to make changes that leave any tray over my limit.
 11. A limit that the plan would keep anyway doesn't change the plan.
 12. I never get figures without a fit and without the warning that they're only for the points read.
+13. If a tray will still be over my limit once I've done as the report says, the report says so and
+    names it.
 
 ## Other rules
 - Rework is counted in pockets opened, and not in trays drawn out.

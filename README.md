@@ -74,8 +74,11 @@ limit. A change that's needed for the limit doesn't have to earn its price.
     Warning: tray B is over the pull limit now. Take care drawing it out.
 
 **The trays are still left alone unless the field gets more even.** If no counts are found that both
-keep the limit and lower the spread, at any price, the report has that warning and then "Leave the
-trays alone". The tray then stays over the limit, and the exit code is 0.
+keep the limit and lower the spread, at any price, the report says so after its warnings, and names
+each tray that stays over the limit. The exit code is still 0.
+
+    Leave the trays alone: no change found both keeps the pull limit and evens the field.
+    Tray B stays over the pull limit.
 
 ## Shimming the whole sphere
 Without `--degree`, only the points that were read are evened, and the field between them can stay
@@ -188,6 +191,7 @@ Nothing has been tried on a real magnet.
 | A limit that the plan would keep anyway doesn't change its counts. There's no plan with a limit unless the pockets have gradients. | Working out the pulls, as above |
 | The report begins with its warnings, and those of the pull limit come last. | Their words, their order otherwise, that each comes once, and numbering the lines |
 | A tray gets a warning just when its pull now is over the limit. | Working out the pulls, as above |
+| Each tray whose pull after is over the limit is named as staying over it. | Working out the pulls, the sentence before those lines, their order, and that no other tray is named |
 | Every stray reading gets a warning. | Taking a reading's digits as a whole number, and that no other reading gets one |
 | Every report without a fit has the warning that its figures are only for the points read. | That no other report has it |
 | A poor fit gets a warning. It goes by the largest misfit, and names the first line whose misfit prints the same. | That no other fit gets one, working out each misfit and its ppm, and printing the sphere's table and the line under it |

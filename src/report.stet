@@ -27,9 +27,18 @@ pub fn report(plan: Plan) -> Text {
 
   warnings = warning_lines(warnings_for(plan))
   trays = trays_of(plan)
-  sections = [changes(plan, trays), evenness(plan), pulls(plan.magnet, trays)].join("\n")
-  text = if warnings.is_empty() { sections } else { "{warnings}\n{sections}" }
+  advice = changes(plan, trays)
+  opening = if warnings.is_empty() { "" } else { "{warnings}\n" }
+  text = "{opening}{advice}\n{evenness(plan)}\n{pulls(plan.magnet, trays)}"
+
   proof keeps_part(text.bytes, warnings.bytes, 0, no_fit_warning.bytes)
+  prove appears_at(text.bytes, advice.bytes, opening.size)
+  prove every tray in trays {
+    if tray.ends_over(plan.max_pull) { text.contains(stays_over(tray.name)) }
+  } by {
+    keeps_part(text.bytes, advice.bytes, opening.size, stays_over(tray.name).bytes)
+  }
+
   text
 }
 
@@ -79,11 +88,15 @@ fn safe_line(text: Str) -> Text { unicode.format_table([[text]], [:left]) }
 
 fn changes(plan: Plan, trays: [Tray]) -> Text {
   proved require every tray in trays { lists_its_changes(plan, tray) }
+  claim if trays.all(tray => tray.changed.is_empty()) {
+    every tray in trays {
+      if tray.ends_over(plan.max_pull) { result.contains(stays_over(tray.name)) }
+    }
+  }
 
   opened = trays.filter(tray => not tray.changed.is_empty())
   if opened.is_empty() {
-    return "Leave the trays alone: no change found beats the present field by enough to be worth"
-      + " its iron and rework.\n"
+    return left_alone(trays.filter(tray => tray.ends_over(plan.max_pull)))
   }
 
   sections = opened.map(tray => {
@@ -92,6 +105,31 @@ fn changes(plan: Plan, trays: [Tray]) -> Text {
   })
 
   "{summary(plan, opened)}\n{sections.join("\n")}"
+}
+
+// Why nothing is changed, given the trays that are over the limit.
+fn left_alone(over: [Tray]) -> Text {
+  claim every tray in over { result.contains(stays_over(tray.name)) }
+
+  if over.is_empty() {
+    return "Leave the trays alone: no change found beats the present field by enough to be worth"
+      + " its iron and rework.\n"
+  }
+
+  var lines =
+    "Leave the trays alone: no change found both keeps the pull limit and evens the field.\n"
+  for at, tray in over {
+    invariant every named in over[..at] { lines.contains(stays_over(named.name)) }
+
+    spec before = lines
+    lines.add(stays_over(tray.name))
+    prove appears_at(lines.bytes, stays_over(tray.name).bytes, before.size)
+    prove every named in over[..at] { lines.contains(stays_over(named.name)) } by {
+      keeps_part(lines.bytes, before.bytes, 0, stays_over(named.name).bytes)
+    }
+  }
+
+  lines
 }
 
 fn summary(plan: Plan, opened: [Tray]) -> Text {

@@ -2,6 +2,7 @@
 
 import ./magnet { Magnet }
 import ./plan { Plan }
+import ./plate { Positive }
 import ./pull { net_pull, pockets_of, tray_names }
 
 pub data Tray {
@@ -11,6 +12,11 @@ pub data Tray {
   plates: i128,         // How many it holds afterward.
   pull_now: F64,
   pull_after: F64,
+}
+
+// It's over the limit once the plan has been followed.
+pub fn Tray.ends_over(self, max_pull: Positive?) -> Bool {
+  max_pull is some(newtons) and not (-newtons <= @pull_after <= newtons)
 }
 
 // Trays and pockets keep the order of the pockets file.
