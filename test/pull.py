@@ -6,15 +6,10 @@ import random
 
 from simulated import Magnet, dipole, spread
 
-
-def most_pull(magnet):
-    return max(abs(magnet.pull(keys, magnet.plates)) for keys in magnet.trays().values())
-
-
 # Without the limit, these reach 1.25 and 1.95 ppm.
 magnet = Magnet(trays=24, slots=24, rings=24, most_plates=10, seed=3)
 magnet.max_pull = 3
-assert most_pull(magnet) > 3 and magnet.shim() < 1.6 and most_pull(magnet) <= 3
+assert magnet.most_pull() > 3 and magnet.shim() < 1.6 and magnet.most_pull() <= 3
 
 magnet = Magnet(trays=24, slots=24, rings=13, angles=12)
 magnet.max_pull = 3
@@ -32,7 +27,7 @@ for seed in range(60):
     usual.shim(*options)
     for share in [1.000001, 0.999999, rng.choice([0.5, 0.1, 0.001])]:
         magnet = copy.deepcopy(start)
-        magnet.max_pull = share * most_pull(usual) or 1e-9
+        magnet.max_pull = share * usual.most_pull() or 1e-9
         magnet.shim(*options)
         assert share < 1 or magnet.plates == usual.plates
 

@@ -150,6 +150,9 @@ class Magnet:
         slopes = [gradient(self.pockets[key]) if self.has_gradients else 1 for key in keys]
         return sum(plates[key] * self.moment() * slope for key, slope in zip(keys, slopes))
 
+    def most_pull(self):
+        return max(abs(self.pull(keys, self.plates)) for keys in self.trays().values())
+
     def trays_over_limit(self, plates):
         limit = self.max_pull or math.inf
         return [tray for tray, keys in self.trays().items() if abs(self.pull(keys, plates)) > limit]
