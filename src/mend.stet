@@ -1,0 +1,171 @@
+// Looks for a mend: counts that keep the pull limit and beat the present spread, at any price.
+//
+// It goes by a list of figures, which are the field at each point and then the pull on each tray.
+// They're scaled so that counts are a mend if all of them are between -1 and 1. A walk takes
+// any step that lowers a penalty on the large figures. Those that stay too large weigh more in each
+// round, which moves it on from where refining would be stuck.
+
+import math
+import ./limit { Limit, Move }
+import ./magnet { Magnet }
+import ./plan { fits, predict, spread }
+import ./pull { is_within }
+import ./steps { Step, with_finer_steps }
+
+// A walk that finds nothing takes this many. Three times as many would meet about 2% more limits.
+const max_rounds = 300
+
+// After its first mend, a walk goes on toward this share of the present spread, since a gain that's
+// any smaller may not show in the report.
+const goal = 0.98
+
+// The penalty starts below 1, so that figures are drawn well inside and leave room for others.
+const aim = 0.7
+
+// After each round, a figure's weight grows by the first factor if it's too large, and otherwise
+// what it has gained shrinks by the second.
+const growth = 1.15
+const fading = 0.95
+
+// Opening a pocket adds 1 to the penalty at first, and then less by this factor in each round. So a
+// mend with little rework is found first, and one with much isn't missed.
+const rework_fading = 0.9
+
+// Only differences in the field matter, so one step moves all of its figures by this much.
+const level_step = 0.003
+
+pub type Mender { magnet: read Magnet, limit: read Limit, steps: List<Step> }
+
+pub fn Mender.new(magnet: Magnet, limit: Limit) -> Mender {
+  claim identical(result.magnet, magnet)
+
+  no_pull = List.filled(limit.trays.size, 0.0)
+  var singles = List<Step>()
+  for at, pocket in magnet.pockets {
+    if pocket.capacity == 0 { continue }
+    var pulls = copy no_pull
+    pulls[limit.tray_of[at]] = limit.of_plate[at] / limit.newtons
+    effect = scaled(magnet, magnet.effects[at]) + pulls
+    singles.push(Step { moves: [Move { pocket: at, plates: 1 }], effect })
+  }
+
+  level = Step { moves: [], effect: List.filled(magnet.present_field.size, level_step) + no_pull }
+  Mender { magnet, limit, steps: with_finer_steps(singles) + [level] }
+}
+
+// How far each value is above the mean, in halves of the present spread.
+fn scaled(magnet: Magnet, field: [Int]) -> List<F64> {
+  unit = F64(spread(magnet.present_field)) / 2.0
+  offsets = field.map(value => F64(value - field[0]) / unit)
+  mean = math.sum(offsets) / F64(offsets.size)
+  offsets.map(offset => offset - mean)
+}
+
+type Walk {
+  magnet: read Magnet,
+  counts: List<Int>,
+  figures: List<F64>,
+  weights: List<F64>,
+  rework: F64 = 1.0,  // The penalty for opening a pocket.
+}
+  claim fits(@magnet, @counts)
+
+// The mends that are found by walking from each of these counts.
+pub fn Mender.mends_from(self, starts: [List<Int>]) -> List<List<Int>> {
+  proved require every counts in starts { fits(@magnet, counts) }
+  claim every counts in result { fits(@magnet, counts) }
+
+  var found = List<List<Int>>()
+  for at, start in starts {
+    if not starts[..at].has(start) and @mend_from(start) is some(counts) { found.push(counts) }
+  }
+
+  found
+}
+
+fn Mender.mend_from(self, take counts: List<Int>) -> List<Int>? {
+  proved require fits(@magnet, counts)
+  claim if result is some(mend) { fits(@magnet, mend) }
+
+  pulls = List.filled_by(@limit.trays.size, tray => @limit.pull(tray, counts) / @limit.newtons)
+  figures = scaled(@magnet, predict(@magnet, counts)) + pulls
+  var walk = Walk { magnet: @magnet, counts, weights: List.filled(figures.size, 1.0), figures }
+  present = spread(@magnet.present_field)
+  var best: List<Int>? = none, best_spread = present
+  for _ in 0..max_rounds {
+    // The figures only guide the walk, so their rounding errors can't pass for a mend.
+    reached = spread(predict(@magnet, walk.counts))
+    if reached < best_spread and is_within(@magnet, walk.counts, @limit.newtons) {
+      (best, best_spread) = (walk.counts, reached)
+      if F64(reached) <= goal * F64(present) { break }
+    }
+
+    walk.try_steps(@steps)
+    walk.reweigh(if best is none { 1.0 } else { goal })
+  }
+
+  best
+}
+
+// Tries each step both ways. It doubles one that pays, or tiny plates would use up the rounds.
+fn Walk.try_steps(edit self, steps: [Step]) {
+  var penalty = @penalty_after(steps[0], 0)
+  for step in steps {
+    for direction in [-1, 1] {
+      var times = direction
+      while @has_room(step, times) {
+        after = @penalty_after(step, times)
+        if not (after + @rework * F64(@pockets_opened(step, times)) < penalty) { break }
+        @make(step, times)
+        penalty = after
+        times = times.checked_mul(2) else break
+      }
+    }
+  }
+}
+
+fn Walk.has_room(self, step: Step, times: Int) -> Bool {
+  step.moves.all(move => {
+    0 <= i128(times) * move.plates + @counts[move.pocket] <= @magnet.pockets[move.pocket].capacity
+  })
+}
+
+// How many more pockets have to be opened after the step than before it.
+fn Walk.pockets_opened(self, step: Step, times: Int) -> Int {
+  step.moves.sum(move => {
+    change = @counts[move.pocket] - @magnet.pockets[move.pocket].plates
+    if change == 0 { 1 } else if change + times * move.plates == 0 { -1 } else { 0 }
+  })
+}
+
+simd fn Walk.penalty_after(self, step: Step, times: Int) -> F64 {
+  require step.effect.size == @figures.size
+
+  squares = List.filled_by(@figures.size, at => {
+    excess = (@figures[at] + F64(times) * step.effect[at]).abs() - aim
+    if excess <= 0.0 { 0.0 } else { excess * excess }
+  })
+
+  math.dot(@weights, squares)
+}
+
+fn Walk.make(edit self, step: Step, times: Int) {
+  for at, change in step.effect { @figures[at] += F64(times) * change }
+  for move in step.moves {
+    count = @counts[move.pocket] + times * move.plates
+    if not (0 <= count <= @magnet.pockets[move.pocket].capacity) { panic("the step has room") }
+    @counts[move.pocket] = count
+  }
+}
+
+// A figure is too large if it's past `bound`.
+fn Walk.reweigh(edit self, bound: F64) {
+  @rework *= rework_fading
+  for at, edit weight in @weights {
+    weight = if @figures[at].abs() > bound {
+      growth * weight
+    } else {
+      1.0 + fading * (weight - 1.0)
+    }
+  }
+}
