@@ -12,8 +12,8 @@ import ./plan { fits, predict, spread }
 import ./pull { is_within }
 import ./steps { Step, with_finer_steps }
 
-// A walk that finds nothing takes this many. Three times as many would meet about 2% more limits.
-const max_rounds = 300
+// Walks share this many rounds, so that the time doesn't depend on how many starts there are.
+const max_rounds = 1500
 
 // After its first mend, a walk goes on toward this share of the present spread, since a gain that's
 // any smaller may not show in the report.
@@ -27,8 +27,8 @@ const aim = 0.7
 const growth = 1.15
 const fading = 0.95
 
-// Opening a pocket adds 1 to the penalty at first, and then less by this factor in each round. So a
-// mend with little rework is found first, and one with much isn't missed.
+// Work counts in full at first, and then less by this factor in each round. So a mend with little
+// rework is found first, and one with much isn't missed.
 const rework_fading = 0.9
 
 // Only differences in the field matter, so one step moves all of its figures by this much.
@@ -66,7 +66,7 @@ type Walk {
   counts: List<Int>,
   figures: List<F64>,
   weights: List<F64>,
-  rework: F64 = 1.0,  // The penalty for opening a pocket.
+  rework: F64 = 1.0,  // The penalty for a unit of work.
 }
   claim fits(@magnet, @counts)
 
@@ -75,15 +75,17 @@ pub fn Mender.mends_from(self, starts: [List<Int>]) -> List<List<Int>> {
   proved require every counts in starts { fits(@magnet, counts) }
   claim every counts in result { fits(@magnet, counts) }
 
+  rounds = max_rounds / max(Set.of(starts).size, 1)
   var found = List<List<Int>>()
   for at, start in starts {
-    if not starts[..at].has(start) and @mend_from(start) is some(counts) { found.push(counts) }
+    if starts[..at].has(start) { continue }
+    if @mend_from(start, rounds) is some(counts) { found.push(counts) }
   }
 
   found
 }
 
-fn Mender.mend_from(self, take counts: List<Int>) -> List<Int>? {
+fn Mender.mend_from(self, take counts: List<Int>, rounds: Int) -> List<Int>? {
   proved require fits(@magnet, counts)
   claim if result is some(mend) { fits(@magnet, mend) }
 
@@ -92,7 +94,7 @@ fn Mender.mend_from(self, take counts: List<Int>) -> List<Int>? {
   var walk = Walk { magnet: @magnet, counts, weights: List.filled(figures.size, 1.0), figures }
   present = spread(@magnet.present_field)
   var best: List<Int>? = none, best_spread = present
-  for _ in 0..max_rounds {
+  for _ in 0..rounds {
     // The figures only guide the walk, so their rounding errors can't pass for a mend.
     reached = spread(predict(@magnet, walk.counts))
     if reached < best_spread and is_within(@magnet, walk.counts, @limit.newtons) {
@@ -115,7 +117,7 @@ fn Walk.try_steps(edit self, steps: [Step]) {
       var times = direction
       while @has_room(step, times) {
         after = @penalty_after(step, times)
-        if not (after + @rework * F64(@pockets_opened(step, times)) < penalty) { break }
+        if not (after + @rework * @added_work(step, times) < penalty) { break }
         @make(step, times)
         penalty = after
         times = times.checked_mul(2) else break
@@ -130,11 +132,12 @@ fn Walk.has_room(self, step: Step, times: Int) -> Bool {
   })
 }
 
-// How many more pockets have to be opened after the step than before it.
-fn Walk.pockets_opened(self, step: Step, times: Int) -> Int {
-  step.moves.sum(move => {
+// A pocket's work is the square root of its change, so that opening it counts the most, and fewer
+// plates are still better than more.
+fn Walk.added_work(self, step: Step, times: Int) -> F64 {
+  math.sum_of(step.moves, move => {
     change = @counts[move.pocket] - @magnet.pockets[move.pocket].plates
-    if change == 0 { 1 } else if change + times * move.plates == 0 { -1 } else { 0 }
+    F64(change + times * move.plates).abs().sqrt() - F64(change).abs().sqrt()
   })
 }
 

@@ -2,6 +2,7 @@
 
 import ./limit { Limit }
 import ./magnet { Magnet }
+import ./mend { Mender }
 import ./plan { Plan, changes_nothing, fits, is_more_even, predict, spread }
 import ./plate { Positive }
 import ./prices { Prices }
@@ -12,9 +13,6 @@ import ./relaxation { Relaxation }
 // Each further solve makes the pockets that the last one barely used dearer, which gathers the
 // changes into fewer pockets. Little is gained after this many.
 const max_solves = 4
-
-// The shares of the prices to search at, if the full prices lead to no plan that mends a tray.
-const discounts: List<F64> = [0.1, 0.01, 0.001, 0.0001]
 
 pub fn find_plan(magnet: Magnet, prices: Prices, max_pull: Positive? = none) -> Plan {
   claim if succeeds {
@@ -76,8 +74,11 @@ fn limited_counts(magnet: Magnet, prices: Prices, usual: [Int], limit: Limit) ->
   if not limit.is_broken_now { return cheapest(magnet, prices, found) }
 
   // Doing nothing would leave a tray over the limit, so any price is worth paying.
+  if not found.any(counts => evens_field(magnet, counts)) {
+    found = mends(magnet, prices, found, limit)
+  }
+
   found.retain(counts => evens_field(magnet, counts))
-  if found.is_empty() { found = discounted(magnet, prices, limit) }
   found.min_by(counts => prices.total(magnet, counts)) else magnet.present_counts()
 }
 
@@ -109,29 +110,24 @@ fn candidates(magnet: Magnet, prices: Prices, limit: Limit?) -> List<List<Int>> 
   found
 }
 
-// At high prices, the cheapest way to keep the limit often spoils the field, where a dearer one
-// would even it. Lower prices find those, and the full ones then trim them.
-fn discounted(magnet: Magnet, prices: Prices, limit: Limit) -> List<List<Int>> {
+// On a well shimmed magnet, rounding loses more than the linear program can gain. And at high
+// prices, the cheapest way to keep the limit often spoils the field. So this walks on from the
+// counts that fell short, and the prices then trim what it finds.
+fn mends(magnet: Magnet, prices: Prices, starts: [List<Int>], limit: Limit) -> List<List<Int>> {
+  proved require every counts in starts { fits(magnet, counts) }
   claim if succeeds {
     every counts in result { is_candidate(magnet, prices, counts, limit.newtons) }
   }
 
-  var found = evening_at(magnet, prices, 0.0, limit)
-  if found.is_empty() { return found }
+  mender = Mender(magnet, limit)
+  var found = mender.mends_from(starts)
 
-  for share in discounts { found += evening_at(magnet, prices, share, limit) }
-  found
-}
-
-fn evening_at(magnet: Magnet, prices: Prices, share: F64, limit: Limit) -> List<List<Int>> {
-  claim if succeeds {
-    every counts in result { is_candidate(magnet, prices, counts, limit.newtons) }
+  // A mend may be too far off to walk to. This comes last, since solving is slowest at no price.
+  if found.is_empty() {
+    found = mender.mends_from(candidates(magnet, Prices { iron: 0.0, rework: 0.0 }, limit))
   }
 
-  lower = Prices { iron: share * prices.iron, rework: share * prices.rework }
-  candidates(magnet, lower, limit)
-    .filter(counts => evens_field(magnet, counts))
-    .map(counts => refine(magnet, prices, counts, limit))
+  found.map(counts => refine(magnet, prices, counts, limit))
 }
 
 // The candidate with the least total, or the present counts if none beats them.
