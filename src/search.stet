@@ -74,12 +74,8 @@ fn limited_counts(magnet: Magnet, prices: Prices, usual: [Int], limit: Limit) ->
   if not limit.is_broken_now { return cheapest(magnet, prices, found) }
 
   // Doing nothing would leave a tray over the limit, so any price is worth paying.
-  if not found.any(counts => evens_field(magnet, counts)) {
-    found = mends(magnet, prices, found, limit)
-  }
-
-  found.retain(counts => evens_field(magnet, counts))
-  found.min_by(counts => prices.total(magnet, counts)) else magnet.present_counts()
+  if cheapest_mend(magnet, prices, found) is some(counts) { return counts }
+  cheapest_mend(magnet, prices, mends(magnet, prices, found, limit)) else magnet.present_counts()
 }
 
 fn candidates(magnet: Magnet, prices: Prices, limit: Limit?) -> List<List<Int>> {
@@ -139,6 +135,13 @@ fn cheapest(magnet: Magnet, prices: Prices, found: [List<Int>]) -> List<Int> {
     else panic("there's always a first candidate")
   present = magnet.present_counts()
   if prices.total(magnet, best) < prices.total(magnet, present) { best } else { present }
+}
+
+// The candidate with the least total, of those that even the field.
+fn cheapest_mend(magnet: Magnet, prices: Prices, found: [List<Int>]) -> List<Int>? {
+  claim if result is some(counts) { found.has(counts) }
+
+  found.filter(counts => evens_field(magnet, counts)).min_by(counts => prices.total(magnet, counts))
 }
 
 fn evens_field(magnet: Magnet, counts: [Int]) -> Bool {
