@@ -1,7 +1,10 @@
 # Notes
 
 ## Open questions
-None.
+- Should the search give up sooner on a limit that can barely be met? A mend is to take at most ten
+  times as long as no limit, and ordinary ones do. At a thousandth of the hardest pull, a scanner's
+  run took up to 17 times as long, or about a minute. Stopping sooner would leave more trays over the
+  limit, which the ticket ranks as worse, so the search goes on.
 
 ## Rules that must always hold
 1. Every pocket ends up with a whole number of plates, from none up to its capacity.

@@ -166,7 +166,14 @@ fit, the map of 13 by 12 takes about 7 seconds, and that largest magnet at degre
 
 If that plan breaks a pull limit, it searches again with two more constraints for each tray, which
 about doubles the time. If a tray is over the limit now and that search doesn't even the field, it
-also tries lower prices, which can take up to ten times as long.
+walks on from the counts that it found, by combinations of plates whose effects nearly cancel. If
+that fails too, it solves at no price and walks from there. The prices then trim what it found.
+
+With 576 readings and 576 pockets, at the default prices, a mend takes two to five times as long as
+the same run without the limit. It's tested to take at most ten times, at limits down to a tenth of
+the hardest pull. **A limit that can barely be met, or not at all, can take longer than that:** up to
+17 times as long, or about a minute. So can a run that's very quick without the limit, as with high
+prices or a small magnet.
 
 The pull is along the bore, on a seated tray. It depends on the field's gradient at the pockets,
 which readings on a sphere can't give. A tray on its way in or out passes through other gradients,
@@ -221,12 +228,14 @@ How good the plans are is only tested:
   one full-size magnet is within 1 ppm of the best possible at 3 N. A limit that's far below the pull
   on one plate is still kept, but the field can be much worse than it need be.
 - The search can leave a tray over the limit though some counts would both bring it within and even
-  the field. That happens on ordinary magnets that are already well shimmed. Once the example's plan
-  has been followed, `--max-pull 8` leaves the trays alone, and `--max-pull 7` gives a plan. So try a
-  tighter limit, or other prices.
+  the field. **On a second pass, about 1 limit in 160 fails where a tighter one works.** That was 19
+  of 3,000 limits, on 300 simulated magnets like the example. It was none of 60, on 12 with 576
+  pockets. So if the trays are left alone, it's still worth trying a tighter limit, or other prices.
+- A mend may open more pockets than it need, most of all when prices are high.
 
 The scripts in test/ need Python 3. They follow the printed plans on a separately written
 simulation, and check every figure and warning, with and without gradients. test/sphere.py does so
 with a separately written fit, and measures the true field between the probes. test/pull.py does so
-under pull limits. slow/large.py checks the largest magnet, plain, with a fit and with a pull limit,
-and is run by hand.
+under pull limits, and test/mend.py and test/mend_time.py on second passes. The scripts in slow/ are
+run by hand. slow/large.py checks the largest magnet, plain, with a fit and with a pull limit, and
+slow/second_passes.py measures the misses and times that are given above.

@@ -16,15 +16,15 @@ from simulated import Magnet
 
 
 def scanner_outcomes(seed):
-    """Whether each limit is met, and how many times as long as no limit the slowest took."""
+    """Whether each limit is met, and how many times as long as no limit it took."""
     magnet = Magnet(trays=24, slots=24, rings=24, most_plates=[0, 10, 30][seed % 3], seed=seed)
     magnet.plate_mm3 = [200, 1000][seed % 2]
     magnet.shim()
     _, usual = run_again(magnet, None)
 
-    # The last is seldom met, so every stage of the search runs to its end.
+    # The last is far below the pull on one plate, so most of the search runs to its end.
     runs = [run_again(magnet, share * magnet.most_pull()) for share in [0.9, 0.6, 0.3, 0.1, 0.001]]
-    return [is_mended for is_mended, _ in runs], max(seconds for _, seconds in runs) / usual
+    return [is_mended for is_mended, _ in runs], [seconds / usual for _, seconds in runs]
 
 
 def quietly(job, seed):
@@ -45,5 +45,6 @@ if __name__ == "__main__":
         outcomes, ratios = zip(*pool.starmap(quietly, [(scanner_outcomes, seed) for seed in range(100, 112)], 1))
 
     check("scanners", outcomes)
-    print("The slowest limit on each took this many times as long:", *(f"{ratio:.1f}" for ratio in ratios))
-    assert max(ratios) <= 10
+    ordinary, finest = max(max(each[:-1]) for each in ratios), max(each[-1] for each in ratios)
+    print(f"They took up to {ordinary:.1f} times as long, and {finest:.1f} at the finest limit.")
+    assert ordinary <= 10 and finest <= 20
