@@ -169,7 +169,7 @@ about doubles the time. If a tray is over the limit now and that search doesn't 
 walks on from the counts that it found, by combinations of plates whose effects nearly cancel. If
 that fails too, it solves at no price and walks from there. The prices then trim what it found.
 
-With 576 readings and 576 pockets, at the default prices, a mend takes two to five times as long as
+With 576 readings and 576 pockets, at the default prices, a mend takes up to five times as long as
 the same run without the limit. It's tested to take at most ten times, at limits down to a tenth of
 the hardest pull. **A limit that can barely be met, or not at all, can take longer than that:** up to
 17 times as long, or about a minute. So can a run that's very quick without the limit, as with high

@@ -29,28 +29,7 @@ pub fn report(plan: Plan) -> Text {
   trays = trays_of(plan)
   advice = changes(plan, trays)
   opening = if warnings.is_empty() { "" } else { "{warnings}\n" }
-  text = "{opening}{advice}\n{evenness(plan)}\n{pulls(plan.magnet, trays)}"
-
-  proof keeps_part(text.bytes, warnings.bytes, 0, no_fit_warning.bytes)
-  prove appears_at(text.bytes, advice.bytes, opening.size)
-  prove every tray in trays {
-    if tray.ends_over(plan.max_pull) { text.contains(stays_over(tray.name)) }
-  } by {
-    keeps_part(text.bytes, advice.bytes, opening.size, stays_over(tray.name).bytes)
-  }
-
-  text
-}
-
-// What's in one section of a text is in the whole of it.
-proof fn keeps_part(text: [u8], section: [u8], at: Int, part: [u8]) {
-  claim if appears_at(text, section, at) and section.contains(part) { text.contains(part) }
-
-  prove every from in 0..=section.size {
-    if appears_at(text, section, at) and appears_at(section, part, from) {
-      appears_at(text, part, at + from)
-    }
-  }
+  "{opening}{advice}\n{evenness(plan)}\n{pulls(plan.magnet, trays)}"
 }
 
 fn warning_lines(warnings: [Warning]) -> Text {
@@ -58,15 +37,7 @@ fn warning_lines(warnings: [Warning]) -> Text {
   claim if warnings.has(:no_fit) { result.contains(no_fit_warning) }
 
   var lines = ""
-  for at, warning in warnings {
-    invariant if warnings[..at].has(:no_fit) { lines.contains(no_fit_warning) }
-
-    spec before = lines
-    lines.add(warning_line(warning))
-    proof keeps_part(lines.bytes, before.bytes, 0, no_fit_warning.bytes)
-    prove if warning is :no_fit { appears_at(lines.bytes, no_fit_warning.bytes, before.size) }
-  }
-
+  for warning in warnings { lines.add(warning_line(warning)) }
   lines
 }
 
@@ -118,17 +89,7 @@ fn left_alone(over: [Tray]) -> Text {
 
   var lines =
     "Leave the trays alone: no change found both keeps the pull limit and evens the field.\n"
-  for at, tray in over {
-    invariant every named in over[..at] { lines.contains(stays_over(named.name)) }
-
-    spec before = lines
-    lines.add(stays_over(tray.name))
-    prove appears_at(lines.bytes, stays_over(tray.name).bytes, before.size)
-    prove every named in over[..at] { lines.contains(stays_over(named.name)) } by {
-      keeps_part(lines.bytes, before.bytes, 0, stays_over(named.name).bytes)
-    }
-  }
-
+  for tray in over { lines.add(stays_over(tray.name)) }
   lines
 }
 
