@@ -3,8 +3,8 @@
 ## Open questions
 - Should the search give up sooner on a limit that can barely be met? A mend is to take at most ten
   times as long as no limit, and ordinary ones do. At a thousandth of the hardest pull, a scanner's
-  run took up to 17 times as long, or about a minute. Stopping sooner would leave more trays over the
-  limit, which the ticket ranks as worse, so the search goes on.
+  run took up to 17 times as long, or about a minute. Stopping sooner would leave more trays over
+  the limit, which seems worse, so the search goes on.
 
 ## Rules that must always hold
 1. Every pocket ends up with a whole number of plates, from none up to its capacity.

@@ -169,11 +169,11 @@ about doubles the time. If a tray is over the limit now and that search doesn't 
 walks on from the counts that it found, by combinations of plates whose effects nearly cancel. If
 that fails too, it solves at no price and walks from there. The prices then trim what it found.
 
-With 576 readings and 576 pockets, at the default prices, a mend takes up to five times as long as
-the same run without the limit. It's tested to take at most ten times, at limits down to a tenth of
-the hardest pull. **A limit that can barely be met, or not at all, can take longer than that:** up to
-17 times as long, or about a minute. So can a run that's very quick without the limit, as with high
-prices or a small magnet.
+With 576 readings and 576 pockets, at the default prices, a mend takes at most ten times as long as
+the same run without the limit, and seldom over five. That's tested at limits down to a tenth of the
+hardest pull. **A limit that can barely be met, or not at all, can take longer:** up to 17 times as
+long, or about a minute. With high prices or a small magnet, the run without the limit is so quick
+that the ratio can be higher still, though the wait is shorter.
 
 The pull is along the bore, on a seated tray. It depends on the field's gradient at the pockets,
 which readings on a sphere can't give. A tray on its way in or out passes through other gradients,
