@@ -1,12 +1,15 @@
 #!/usr/bin/env python3
 """Mends a scanner of the usual size, in at most ten times as long as it takes with no limit."""
+import multiprocessing
+
 from second_pass import run_again
 from simulated import Magnet
 
-magnet = Magnet(trays=24, slots=24, rings=24, most_plates=10, seed=0)
-magnet.plate_mm3 = 1000
-magnet.shim()
-_, usual = run_again(magnet, None)
-for limit in [25, 38]:
-    is_mended, seconds = run_again(magnet, limit)
-    assert is_mended and seconds <= 10 * usual, (limit, is_mended, seconds, usual)
+if __name__ == "__main__":
+    magnet = Magnet(trays=24, slots=24, rings=24, most_plates=10, seed=0)
+    magnet.plate_mm3 = 1000
+    magnet.shim()
+    with multiprocessing.Pool(3) as pool:
+        (_, usual), *limited = pool.starmap(run_again, [(magnet, limit) for limit in [None, 25, 38]])
+
+    assert all(is_mended and seconds <= 10 * usual for is_mended, seconds in limited), (usual, limited)

@@ -1,7 +1,9 @@
 """Runs a magnet that has just been shimmed under pull limits, which is the hardest case for a mend."""
+import contextlib
 import copy
 import random
 import resource
+import tempfile
 
 from simulated import Magnet
 
@@ -14,7 +16,8 @@ def run_again(shimmed, limit, rework=None):
     magnet = copy.deepcopy(shimmed)
     magnet.max_pull = limit
     before = resource.getrusage(resource.RUSAGE_CHILDREN).ru_utime
-    magnet.shim(rework=rework)
+    with tempfile.TemporaryDirectory() as folder, contextlib.chdir(folder):
+        magnet.shim(rework=rework)
     seconds = resource.getrusage(resource.RUSAGE_CHILDREN).ru_utime - before
     return not magnet.trays_over_limit(magnet.plates), seconds
 
