@@ -55,6 +55,8 @@ each pocket, from the magnet's maker. Without it, the pull is the most for each 
 With `--rework-price 1`, the example changes only 6 pockets, and reaches 11.95 ppm. For another
 pass, put the new counts in the pockets file and take new readings.
 
+Every figure in ppm is of the mean of the readings as they were taken.
+
 It exits with 0 for a plan, even one that leaves the trays alone, with 2 for a bad command line and
 with 1 for any other failure.
 
@@ -133,7 +135,8 @@ These checks can't catch everything, so each is given with its limit.
   `--sphere-diameter`.
 
 Without the options, positions in centimeters still pass, and so does a weak magnet's field in MHz,
-up to 0.28 T. A plate's volume in cubic centimeters passes even with them.
+up to 0.28 T. A plate's volume in cubic centimeters passes even with them. Pockets that when full
+would move a reading by over 1,000 T are refused.
 
 **Two pockets at one position are refused,** whatever their trays and capacities. Their coordinates
 have to be equal as numbers, so a position that's wrong in any other way passes.
