@@ -2,32 +2,39 @@
 import random
 import server/scenarios { CommandResult, run_command }
 
-// With these plates, each one in a pocket takes 1 ppm from the reading beside it.
-const plates = "--plate-volume 6.283185 --saturation 2"
+const reading_columns = "x_mm,y_mm,z_mm,field_t"
+const pocket_columns = "tray,pocket,x_mm,y_mm,z_mm,capacity,plates"
 
 const no_fit_warning = "Warning: without --degree, these figures are only for the points read."
   + " The field between them may be much worse."
 
-fn with_files(scene: fn()) {
-  columns = "tray,pocket,x_mm,y_mm,z_mm,capacity,plates\n"
-  pockets = "{columns}A,1,200,0,0,10,0\nB,1,-200,0,0,10,3\n"
-  overfull = "{columns}A,1,200,0,0,10,11\n"
-  meters = "{columns}A,1,0.2,0,0,10,0\n"
-  files: [(Str, [u8])] = [
-    ("tilted", "x_mm,y_mm,z_mm,field_t\n100,0,0,1.000002\n-100,0,0,0.999998\n"),
-    ("even", "x_mm,y_mm,z_mm,field_t\n100,0,0,1\n-100,0,0,1\n"),
-    ("megahertz", "x_mm,y_mm,z_mm,field_t\n100,0,0,63.87\n-100,0,0,63.86\n"),
-    ("tiny", "x_mm,y_mm,z_mm,field_t\n0.1,0,0,1.000002\n-0.1,0,0,0.999998\n"),
-    ("pockets", pockets),
-    ("overfull", overfull),
-    ("meters", meters),
-  ]
+// Give each test one scene, since `stet test --thorough` only damages the input of its first.
+fn on_machine(scene: fn()) { scenarios.run(main, autostart: false, scene) }
 
-  scenarios.run(main, autostart: false, files: files, scene)
+// Writes r.csv and p.csv with these rows. If the first pocket has an eighth cell, that column is
+// the gradients.
+fn write_files(readings: Str, pockets: Str) {
+  last_column = if pockets.lines()[0].count(",") == 7 { ",gradient_t_per_m" } else { "" }
+  scenarios.write_file("r.csv", "{reading_columns}\n{readings}")
+  scenarios.write_file("p.csv", "{pocket_columns}{last_column}\n{pockets}")
+}
+
+// Shims a magnet whose two files have these rows.
+fn shim(readings: Str, pockets: Str, options: Str = "", volume: F64 = 200.0) -> CommandResult {
+  write_files(readings, pockets)
+  run_command("r.csv p.csv --plate-volume {volume} {options}")
 }
 
 fn refusal(message: Str) -> CommandResult {
   CommandResult { exit_code: 1, stderr: "shim: {message}\n" }
+}
+
+const tilted = "100,0,0,1.000002\n-100,0,0,0.999998\n"
+const opposite_pockets = "A,1,200,0,0,10,0\nB,1,-200,0,0,10,3\n"
+
+// With these plates, each one in a pocket takes 1 ppm from the reading beside it.
+fn shim_seesaw(readings: Str, options: Str = "") -> CommandResult {
+  shim(readings, opposite_pockets, "--saturation 2 {options}", volume: 6.283185)
 }
 
 test "it prints a plan" with scenarios {
@@ -54,46 +61,46 @@ test "it prints a plan" with scenarios {
 
     """
 
-  with_files(() => {
-    expect run_command("tilted pockets {plates} --rework-price 0")
-      == CommandResult { stdout: expected }
+  on_machine(() => {
+    expect shim_seesaw(tilted, "--rework-price 0") == CommandResult { stdout: expected }
   })
 }
 
 test "the prices decide what's worth doing" with scenarios {
-  with_files(() => {
-    command = "tilted pockets {plates}"
-    expect run_command(command).stdout
+  on_machine(() => {
+    expect shim_seesaw(tilted).stdout
       .starts_with("{no_fit_warning}\n\nChange 1 pocket in 1 tray. Plates to add: 4,")
-    expect run_command("{command} --iron-price 1e5").stdout.contains("to add: 0, to remove: 3.")
-    expect run_command("{command} --rework-price 4").stdout
+    expect shim_seesaw(tilted, "--iron-price 1e5").stdout.contains("to add: 0, to remove: 3.")
+    expect shim_seesaw(tilted, "--rework-price 4").stdout
       .starts_with("{no_fit_warning}\n\nLeave the trays alone")
   })
 }
 
 test "an even field is left alone" with scenarios {
-  with_files(() => {
-    outcome = run_command("even pockets {plates}")
+  on_machine(() => {
+    outcome = shim_seesaw("100,0,0,1\n-100,0,0,1\n")
     expect outcome.exit_code == 0
       and outcome.stdout.starts_with("{no_fit_warning}\n\nLeave the trays alone")
   })
 }
 
 test "bad files give a reason and no plan" with scenarios {
-  with_files(() => {
-    expect run_command("absent pockets {plates}") == refusal(`"absent": no such file or folder`)
-    expect run_command("megahertz pockets {plates}")
-      == refusal("megahertz: line 2: field_t: must be from 0.001 to 50 tesla")
-    expect run_command("tilted overfull {plates}")
-      == refusal("overfull: line 2: the pocket has more plates than its capacity")
-    expect run_command("tilted meters {plates}")
+  on_machine(() => {
+    write_files(tilted, opposite_pockets)
+    expect run_command("absent p.csv --plate-volume 200")
+      == refusal(`"absent": no such file or folder`)
+    expect shim("100,0,0,63.87\n-100,0,0,63.86\n", opposite_pockets)
+      == refusal("r.csv: line 2: field_t: must be from 0.001 to 50 tesla")
+    expect shim(tilted, "A,1,200,0,0,10,11\n")
+      == refusal("p.csv: line 2: the pocket has more plates than its capacity")
+    expect shim(tilted, "A,1,0.2,0,0,10,0\n")
       == refusal("tray A, pocket 1 is inside the sphere of readings: check the units")
   })
 }
 
 test "readings whose positions are in meters give no plan" with scenarios {
-  with_files(() => {
-    expect run_command("tiny pockets {plates}")
+  on_machine(() => {
+    expect shim("0.1,0,0,1.000002\n-0.1,0,0,0.999998\n", opposite_pockets)
       == refusal("every reading is within 1 mm of the center: check the units")
   })
 }
@@ -103,15 +110,12 @@ test "readings whose positions are in meters give no plan" with scenarios {
 test "there's a plan only if no figure is in one of these wrong units" with scenarios {
   (sphere, bore, volume) = (each(1.0, 1e-3), each(1.0, 1e-3), each(1.0, 1e-9))
   (field, saturation) = (each(1.0, 1e3, 1e4, 42.58), each(1.0, 1e3, 1e4))
-  readings = "x_mm,y_mm,z_mm,field_t\n{225.0 * sphere},0,0,{1.50003 * field}\n"
-    + "{-225.0 * sphere},0,0,{1.5 * field}\n"
-  pockets = "tray,pocket,x_mm,y_mm,z_mm,capacity,plates\nA,1,{360.0 * bore},0,0,10,0\n"
-  files: [(Str, [u8])] = [("readings", readings), ("pockets", pockets)]
+  readings = "{225.0 * sphere},0,0,{1.50003 * field}\n" + "{-225.0 * sphere},0,0,{1.5 * field}\n"
+  pockets = "A,1,{360.0 * bore},0,0,10,0\n"
   is_right = [sphere, bore, volume, field, saturation].all(factor => factor == 1.0)
 
-  scenarios.run(main, autostart: false, files: files, () => {
-    plate = "--plate-volume {20.0 * volume} --saturation {2.15 * saturation}"
-    outcome = run_command("readings pockets {plate}")
+  on_machine(() => {
+    outcome = shim(readings, pockets, "--saturation {2.15 * saturation}", volume: 20.0 * volume)
     if is_right {
       expect outcome.exit_code == 0
         and outcome.stdout.starts_with("{no_fit_warning}\n\nChange 1 pocket")
@@ -123,34 +127,27 @@ test "there's a plan only if no figure is in one of these wrong units" with scen
 }
 
 test "bad options are refused" with scenarios {
-  with_files(() => {
-    for options in ["", "--plate-volume 0", "--plate-volume nan", "{plates} --iron-price -1"] {
-      outcome = run_command("tilted pockets {options}")
+  on_machine(() => {
+    write_files(tilted, opposite_pockets)
+    volume = "--plate-volume"
+    for options in ["", "{volume} 0", "{volume} nan", "{volume} 200 --iron-price -1"] {
+      outcome = run_command("r.csv p.csv {options}")
       expect outcome.exit_code == 2 and outcome.stdout == ""
     }
   })
 }
 
-const reading_columns = "x_mm,y_mm,z_mm,field_t\n"
-const pocket_columns = "tray,pocket,x_mm,y_mm,z_mm,capacity,plates\n"
 const one_pocket = "1,1,360,0,0,6,1\n"
 
-// Shims a magnet whose two files have these rows.
-fn shim(readings: Str, pockets: Str, options: Str = "") -> CommandResult {
-  scenarios.write_file("r.csv", reading_columns + readings)
-  scenarios.write_file("p.csv", pocket_columns + pockets)
-  run_command("r.csv p.csv --plate-volume 200 {options}")
-}
-
 test "a 0.55 T magnet that's read in MHz gets no plan" with scenarios {
-  with_files(() => {
+  on_machine(() => {
     expect shim("200,0,0,23.4176\n-200,0,0,23.4172\n", one_pocket)
       == refusal("r.csv: line 2: 23.4176 T is over 12 T: check the units, or give --nominal-field")
   })
 }
 
 test "readings that contradict the stated field or sphere get no plan" with scenarios {
-  with_files(() => {
+  on_machine(() => {
     expect shim("200,0,0,2.7251\n-200,0,0,2.7249\n", one_pocket, "--nominal-field 0.064")
       == refusal("r.csv: line 2: found 2.7251 T, but expected 0.064 T: check the units")
     expect shim("20,0,0,1.500025\n-20,0,0,1.5\n", one_pocket, "--sphere-diameter 400")
@@ -179,7 +176,7 @@ test "a magnet over 12 T gets a plan once its field is stated" with scenarios {
 
     """
 
-  with_files(() => {
+  on_machine(() => {
     pockets = "1,1,360,0,0,6,1\n1,2,360,0,100,0,0\n2,1,0,360,0,3,2\n"
     options = "--nominal-field 14 --sphere-diameter 420"
     expect shim("200,0,0,14.100025\n-200,0,0,14.1\n", pockets, options)
@@ -190,10 +187,7 @@ test "a magnet over 12 T gets a plan once its field is stated" with scenarios {
 test "a stated field or sphere has to be a finite number above 0" with scenarios {
   option = each("--nominal-field", "--sphere-diameter")
   figure = each("0", "-0", "-1.5", "nan", "inf", "1e999", "1.5T")
-  with_files(() => {
-    outcome = run_command("tilted pockets {plates} {option} {figure}")
-    expect outcome.exit_code == 2 and outcome.stdout == "" and outcome.stderr.contains(option)
-  })
+  on_machine(() => expect_bad("{option} {figure}", option))
 }
 
 // How a figure compares with the one that's expected.
@@ -234,7 +228,7 @@ test "there's a plan just when the readings agree with the stated field and sphe
   highest = max(odd_field.millionths, 1_000_000) * field
   is_in_range = highest <= 50_000_000_000
   has_right_field = if states_field { odd_field.is_allowed } else { highest <= 12_000_000_000 }
-  with_files(() => {
+  on_machine(() => {
     outcome = shim(readings, pockets, options)
     if is_in_range and has_right_field and (radius.is_allowed or not states_sphere) {
       expect outcome.exit_code == 0
@@ -247,7 +241,7 @@ test "there's a plan just when the readings agree with the stated field and sphe
 }
 
 test "with no field stated, a reading may be 12 T and no more" with scenarios {
-  with_files(() => {
+  on_machine(() => {
     expect shim("200,0,0,12\n-200,0,0,12\n", one_pocket).exit_code == 0
     expect shim("200,0,0,12\n\n-200,0,0,12.000000001\n", one_pocket) == refusal(
       "r.csv: line 4: 12.000000001 T is over 12 T: check the units, or give --nominal-field"
@@ -257,7 +251,7 @@ test "with no field stated, a reading may be 12 T and no more" with scenarios {
 
 test "a stated field doesn't widen the range of a reading" with scenarios {
   (nominal, field) = each(("50", "50.1"), ("0.001", "0.00099"))
-  with_files(() => {
+  on_machine(() => {
     expect shim("200,0,0,{nominal}\n-200,0,0,{field}\n", one_pocket, "--nominal-field {nominal}")
       == refusal("r.csv: line 3: field_t: must be from 0.001 to 50 tesla")
   })
@@ -265,7 +259,7 @@ test "a stated field doesn't widen the range of a reading" with scenarios {
 
 test "a stated sphere's refusal gives its figures, though the pockets show the mistake too"
     with scenarios {
-  with_files(() => {
+  on_machine(() => {
     expect shim("2000,0,0,1.5\n-1000,0,0,1.5\n", one_pocket, "--sphere-diameter 400")
       == refusal("r.csv: found a sphere 4000 mm across, but expected 400 mm: check the units")
   })
@@ -273,7 +267,7 @@ test "a stated sphere's refusal gives its figures, though the pockets show the m
 
 test "a pocket that's left at another's position gives no plan" with scenarios {
   pockets = "1,1,360,0,0,6,1\n1,2,360,0,100,6,0\n2,1,360.0,-0.0,0.0,6,0\n"
-  with_files(() => {
+  on_machine(() => {
     expect shim("200,0,0,1.500025\n-200,0,0,1.5\n", pockets)
       == refusal("p.csv: line 4: this pocket has the same position as the one on line 2")
   })
@@ -325,7 +319,7 @@ test "each stray reading is warned of, and is still used in the plan" with scena
 
     """
 
-  with_files(() => {
+  on_machine(() => {
     expect shim(readings, "1,1,360,0,0,4,2\n") == CommandResult { stdout: expected }
   })
 }
@@ -387,7 +381,7 @@ test "every stray reading is warned of by its line, and no other is" (
     if is_stray(field, fields) { expected.push(stray_warning(lines[at])) }
   }
 
-  with_files(() => {
+  on_machine(() => {
     outcome = shim(readings, one_pocket, "--rework-price {each(0, 1000)}")
     expect warnings_in(outcome) == expected + [no_fit_warning]
   })
@@ -395,7 +389,7 @@ test "every stray reading is warned of by its line, and no other is" (
 
 test "a reading is stray only if it's more than 10 ppm outside the band" with scenarios {
   band = "200,0,0,9.4\n".repeat(18)
-  with_files(() => {
+  on_machine(() => {
     expect warnings_in(shim("{band}0,200,0,9.400094\n0,0,200,9.399906\n", one_pocket))
       == [no_fit_warning]
     expect warnings_in(shim("{band}0,200,0,9.400094001\n0,0,200,9.399905999\n", one_pocket))
@@ -405,7 +399,7 @@ test "a reading is stray only if it's more than 10 ppm outside the band" with sc
 
 test "figures without a fit are warned of, though there are more points than pockets"
     with scenarios {
-  with_files(() => {
+  on_machine(() => {
     outcome = shim(four_by_four, two_pockets, "--rework-price {each(0, 1000)}")
     expect warnings_in(outcome) == [no_fit_warning]
   })
@@ -440,7 +434,7 @@ test "the lack of a fit is warned of after a stray reading" with scenarios {
 
     """
 
-  with_files(() => {
+  on_machine(() => {
     expect shim(readings, three_pockets) == CommandResult { stdout: expected }
   })
 }
@@ -464,7 +458,7 @@ test "the lack of a fit is warned of even when the trays are left alone" with sc
 
     """
 
-  with_files(() => {
+  on_machine(() => {
     expect shim("200,0,0,1.5\n-200,0,0,1.5\n", three_pockets) == CommandResult { stdout: expected }
   })
 }
@@ -494,7 +488,7 @@ test "any number of points is warned of without a fit, and counted by position w
 
   for at, capacity in capacities { pockets.add("1,{at},360,0,{10 * at},{capacity},0\n") }
 
-  with_files(() => {
+  on_machine(() => {
     outcome = shim(readings, pockets, "--rework-price {each(0, 1000)}")
     expect warnings_in(outcome) == [no_fit_warning]
     expect shim(readings, pockets, "--degree 2")
@@ -507,7 +501,7 @@ test "a reading is stray only if it's more than three widths outside the band" w
   low = 4_200_000_000 + each(0..10)
   band = "200,0,0,{low}e-9\n200,0,0,{low + 100_000}e-9\n".repeat(9)
   past = each(0, 1)
-  with_files(() => {
+  on_machine(() => {
     outliers = "0,200,0,{low + 400_000 + past}e-9\n0,0,200,{low - 300_000 - past}e-9\n"
     expect warnings_in(shim(band + outliers, one_pocket)).size == 2 * past + 1
   })
@@ -515,7 +509,7 @@ test "a reading is stray only if it's more than three widths outside the band" w
 
 test "it takes 20 readings to call one stray" with scenarios {
   count = each(19, 20)
-  with_files(() => {
+  on_machine(() => {
     outcome = shim("200,0,0,1.5\n".repeat(count - 1) + "0,200,0,1.4\n", one_pocket)
     expect warnings_in(outcome).size == count - 18
   })
@@ -581,7 +575,7 @@ test "with a fit, the plan evens the whole sphere" with scenarios {
 
     """
 
-  with_files(() => {
+  on_machine(() => {
     expect shim(readings, pockets, "--degree 1") == CommandResult { stdout: expected }
   })
 }
@@ -663,7 +657,7 @@ test "plates that spoil the field between even readings are taken out, given a f
 
     """
 
-  with_files(() => {
+  on_machine(() => {
     expect shim(readings, pockets, "--degree 2 --order 0") == CommandResult { stdout: fitted }
     expect shim(readings, pockets) == CommandResult { stdout: unfitted }
   })
@@ -719,7 +713,7 @@ test "a fit that the readings can't support gives no plan" with scenarios {
     """
 
   noisy = unsupported("it isn't unique, or magnifies noise over tenfold")
-  with_files(() => {
+  on_machine(() => {
     expect shim(four_by_four, two_pockets, "--degree 2") == noisy
     expect shim(thin_band, two_pockets, "--degree 1") == noisy
     expect shim(four_corners, two_pockets, "--degree 1")
@@ -731,7 +725,7 @@ test "a fit that the readings can't support gives no plan" with scenarios {
 
 test "the fit's refusals come after the others, and support comes before units" with scenarios {
   steep = "200,0,50,1\n-200,0,50,1\n200,0,-50,0.5\n-200,0,-50,0.5\n"
-  with_files(() => {
+  on_machine(() => {
     expect shim(steep, "1,1,0,0,100,6,1\n", "--degree 2")
       == refusal("tray 1, pocket 1 is inside the sphere of readings: check the units")
     expect shim(steep, one_pocket, "--degree 1").stderr.contains("can't support the fit")
@@ -743,7 +737,7 @@ test "the fit's refusals come after the others, and support comes before units" 
 }
 
 test "a stated sphere doesn't change the one that's shimmed" with scenarios {
-  with_files(() => {
+  on_machine(() => {
     outcome = shim(four_by_four, two_pockets, "--degree 1 --sphere-diameter {each(370, 440)}")
     expect outcome.exit_code == 0 and outcome == shim(four_by_four, two_pockets, "--degree 1")
   })
@@ -755,7 +749,7 @@ fn expect_bad(options: Str, message: Str) {
 }
 
 test "the degree is a whole number from 1 to 20, and the order one from 0 to it" with scenarios {
-  with_files(() => {
+  on_machine(() => {
     for degree in ["0", "21", "-1", "1.5", "two"] { expect_bad("--degree {degree}", "--degree") }
     for order in ["2", "21", "-1", "0.5"] { expect_bad("--degree 1 --order {order}", "--order") }
     for order in [0, 1] { expect_bad("--order {order}", "--order needs --degree") }
@@ -793,7 +787,7 @@ test "a poor fit is warned of, with the line of its worst misfit" with scenarios
 
     """
 
-  with_files(() => {
+  on_machine(() => {
     expect shim(readings, two_pockets, "--degree 2 --order 1") == CommandResult { stdout: expected }
   })
 }
@@ -816,7 +810,7 @@ fn tilted_with_misfit(tilt: Int, misfit: Int) -> Text {
 test "a fit is poor only past both limits, even when the trays are left alone" with scenarios {
   (tilt, limit) = each((0, 1_000_000), (10_000_000, 1_000_000), (30_000_000, 3_000_000))
   options = "--degree 1 --order 0 --rework-price 1000"
-  with_files(() => {
+  on_machine(() => {
     expect warnings_in(shim(tilted_with_misfit(tilt, limit), empty_pocket, options)) == []
 
     outcome = shim(tilted_with_misfit(tilt, limit + 1), empty_pocket, options)
@@ -829,7 +823,7 @@ test "a misfit is held against the predicted spread, and not the present one" wi
   readings = tilted_with_misfit(30_000_000, 2_500_000)
   pockets = "1,1,0,0,-600,60,0\n"
   options = "--degree 1 --order 0"
-  with_files(() => {
+  on_machine(() => {
     expect warnings_in(shim(readings, pockets, options)) == [poor_fit_warning(4)]
     expect warnings_in(shim(readings, pockets, "{options} --rework-price 1000")) == []
   })
@@ -837,7 +831,7 @@ test "a misfit is held against the predicted spread, and not the present one" wi
 
 test "a poor fit is warned of after a stray reading, which is fitted like the rest" with scenarios {
   readings = "0,0,200,1.5\n0,0,-200,1.5\n".repeat(10) + "\n200,0,0,1.5021\n"
-  with_files(() => {
+  on_machine(() => {
     outcome = shim(readings, empty_pocket, "--degree 1 --order 0 --rework-price 1000")
     expect warnings_in(outcome) == [stray_warning(23), poor_fit_warning(23)]
 
@@ -846,12 +840,7 @@ test "a poor fit is warned of after a stray reading, which is fitted like the re
   })
 }
 
-// Shims a magnet whose pockets have gradients, with large plates by default.
-fn shim_pulled(readings: Str, pockets: Str, options: Str, volume: Int = 1000) -> CommandResult {
-  scenarios.write_file("r.csv", reading_columns + readings)
-  scenarios.write_file("p.csv", "{pocket_columns.trim()},gradient_t_per_m\n{pockets}")
-  run_command("r.csv p.csv --plate-volume {volume} {options}")
-}
+const large_plate = 1000.0  // cubic mm
 
 test "another tray makes up for the plates that one can't take" with scenarios {
   readings = """
@@ -888,8 +877,9 @@ test "another tray makes up for the plates that one can't take" with scenarios {
     """
 
   pockets = "A,1,350.0,0.0,100.0,8,0,2.0\nB,1,350.0,60.0,100.0,8,0,0.5\n"
-  with_files(() => {
-    expect shim_pulled(readings, pockets, "--max-pull 12.0") == CommandResult { stdout: expected }
+  on_machine(() => {
+    expect shim(readings, pockets, "--max-pull 12.0", large_plate)
+      == CommandResult { stdout: expected }
   })
 }
 
@@ -924,8 +914,9 @@ test "the limit holds toward -z too" with scenarios {
     """
 
   pockets = "A,1,350.0,0.0,100.0,8,1,-1.95\n"
-  with_files(() => {
-    expect shim_pulled(readings, pockets, "--max-pull 10.0") == CommandResult { stdout: expected }
+  on_machine(() => {
+    expect shim(readings, pockets, "--max-pull 10.0", large_plate)
+      == CommandResult { stdout: expected }
   })
 }
 
@@ -961,8 +952,9 @@ test "plates that pull opposite ways cancel" with scenarios {
     """
 
   pockets = "A,1,350.0,0.0,150.0,6,0,-2.0\nA,2,350.0,0.0,-150.0,6,0,2.0\n"
-  with_files(() => {
-    expect shim_pulled(readings, pockets, "--max-pull 4.0") == CommandResult { stdout: expected }
+  on_machine(() => {
+    expect shim(readings, pockets, "--max-pull 4.0", large_plate)
+      == CommandResult { stdout: expected }
   })
 }
 
@@ -1005,8 +997,9 @@ test "each tray that's over the limit is warned of, and is brought within it" wi
 
   pockets =
     "B,1,350.0,0.0,100.0,8,6,2.0\nC,1,0.0,350.0,0.0,8,1,0.1\nA,1,-350.0,0.0,-200.0,8,5,-2.0\n"
-  with_files(() => {
-    expect shim_pulled(readings, pockets, "--max-pull 7.0") == CommandResult { stdout: expected }
+  on_machine(() => {
+    expect shim(readings, pockets, "--max-pull 7.0", large_plate)
+      == CommandResult { stdout: expected }
   })
 }
 
@@ -1042,8 +1035,8 @@ test "a change that the limit needs doesn't have to earn its price" with scenari
     """
 
   pockets = "A,1,350.0,0.0,100.0,8,5,2.0\n"
-  with_files(() => {
-    expect shim_pulled(readings, pockets, "--rework-price 100.0 --max-pull 12.0")
+  on_machine(() => {
+    expect shim(readings, pockets, "--rework-price 100.0 --max-pull 12.0", large_plate)
       == CommandResult { stdout: expected }
   })
 }
@@ -1098,17 +1091,17 @@ test "the limit is kept with a fit, and its warning comes last" with scenarios {
     """
 
   pockets = "A,1,0.0,0.0,600.0,9,0,1.5\nB,1,600.0,0.0,0.0,9,9,0.8\n"
-  with_files(() => {
-    expect shim_pulled(readings, pockets, "--degree 2 --max-pull 11.0")
+  on_machine(() => {
+    expect shim(readings, pockets, "--degree 2 --max-pull 11.0", large_plate)
       == CommandResult { stdout: expected }
   })
 }
 
 test "a pull limit without gradients is refused, after the other refusals" with scenarios {
-  with_files(() => {
+  on_machine(() => {
     expect shim(four_by_four, two_pockets, "--max-pull 12")
       == refusal("p.csv: --max-pull needs each pocket's gradient_t_per_m")
-    expect shim_pulled(four_by_four, "A,1,360,0,0,8,0,\n", "--max-pull 12")
+    expect shim(four_by_four, "A,1,360,0,0,8,0,\n", "--max-pull 12", large_plate)
       == refusal("p.csv: --max-pull needs each pocket's gradient_t_per_m")
     for options in ["--degree 2", "--nominal-field 3"] {
       expect shim(four_by_four, two_pockets, "{options} --max-pull 12")
@@ -1119,14 +1112,14 @@ test "a pull limit without gradients is refused, after the other refusals" with 
 
 test "a pull limit has to be a finite number above 0" with scenarios {
   figure = each("0", "-0", "-12", "nan", "inf", "1e999", "12N")
-  with_files(() => expect_bad("--max-pull {figure}", "--max-pull"))
+  on_machine(() => expect_bad("--max-pull {figure}", "--max-pull"))
 }
 
 test "a tray that's over the limit is only warned of, if mending it can't even the field"
     with scenarios {
   readings = each("200,0,0,1.5\n-200,0,0,1.5\n", "200,0,0,1.5001\n-200,0,0,1.5\n")
-  with_files(() => {
-    outcome = shim_pulled(readings, "A,1,360,0,0,8,5,2\n", "--max-pull 12")
+  on_machine(() => {
+    outcome = shim(readings, "A,1,360,0,0,8,5,2\n", "--max-pull 12", large_plate)
     expect warnings_in(outcome)
       == [no_fit_warning, "Warning: tray A is over the pull limit now. Take care drawing it out."]
     expect outcome.stdout.contains("Leave the trays alone")
@@ -1184,9 +1177,10 @@ test "trays that stay over the limit are named, and the limit is given as the re
 
   pockets =
     "B,1,350.0,0.0,100.0,8,6,2.0\nC,1,0.0,350.0,0.0,8,1,0.1\nA,1,-350.0,0.0,-200.0,8,5,-2.0\n"
-  with_files(() => {
-    expect shim_pulled(readings, pockets, "--max-pull 7.0") == CommandResult { stdout: over }
-    expect shim_pulled(readings, pockets, "--max-pull 21.0") == CommandResult { stdout: within }
+  on_machine(() => {
+    expect shim(readings, pockets, "--max-pull 7.0", large_plate) == CommandResult { stdout: over }
+    expect shim(readings, pockets, "--max-pull 21.0", large_plate)
+      == CommandResult { stdout: within }
   })
 }
 
@@ -1225,11 +1219,12 @@ test "a tray that stays over the limit is named with a fit too" with scenarios {
 
     """
 
-  with_files(() => {
-    expect shim_pulled(
+  on_machine(() => {
+    expect shim(
       readings,
       "A,1,800.0,0.0,0.0,4,4,2.0\n",
       "--iron-price 0 --rework-price 0 --degree 1 --max-pull 12",
+      large_plate,
     ) == CommandResult { stdout: expected }
   })
 }
@@ -1278,8 +1273,8 @@ test "every warning comes before the trays that stay over the limit" with scenar
 
     """
 
-  with_files(() => {
-    expect shim_pulled(readings, "1,1,360.0,0.0,0.0,4,4,3.0\n", "--max-pull 3", 200)
+  on_machine(() => {
+    expect shim(readings, "1,1,360.0,0.0,0.0,4,4,3.0\n", "--max-pull 3")
       == CommandResult { stdout: expected }
   })
 }
