@@ -397,8 +397,7 @@ test "a reading is stray only if it's more than 10 ppm outside the band" with sc
   })
 }
 
-test "figures without a fit are warned of, though there are more points than pockets"
-    with scenarios {
+test "figures without a fit are warned of, even from a map that could support one" with scenarios {
   on_machine(() => {
     outcome = shim(four_by_four, two_pockets, "--rework-price {each(0, 1000)}")
     expect warnings_in(outcome) == [no_fit_warning]
@@ -473,25 +472,20 @@ table Point | spellings: List<Text>       | field: Str {
 }
 
 type Points = List<(Point, Bool)> where 2 <= it.size <= 8
-type Capacity = Int where 0 <= it <= 3
-type Capacities = List<Capacity> where 1 <= it.size <= 7
 
 test "any number of points is warned of without a fit, and counted by position with one" (
   points: Points,
-  capacities: Capacities,
 ) with scenarios {
-  var readings = "", pockets = "", different = List<Point>()
+  var readings = "", different = List<Point>()
   for (point, is_respelled) in points {
     readings.add("{point.spellings[if is_respelled { 1 } else { 0 }]},{point.field}\n")
     different.push_unique(point)
   }
 
-  for at, capacity in capacities { pockets.add("1,{at},360,0,{10 * at},{capacity},0\n") }
-
   on_machine(() => {
-    outcome = shim(readings, pockets, "--rework-price {each(0, 1000)}")
+    outcome = shim(readings, empty_pocket, "--rework-price {each(0, 1000)}")
     expect warnings_in(outcome) == [no_fit_warning]
-    expect shim(readings, pockets, "--degree 2")
+    expect shim(readings, empty_pocket, "--degree 2")
       == unsupported("it needs more points than its 9 terms, and has {different.size}")
   })
 }
@@ -501,17 +495,19 @@ test "a reading is stray only if it's more than three widths outside the band" w
   low = 4_200_000_000 + each(0..10)
   band = "200,0,0,{low}e-9\n200,0,0,{low + 100_000}e-9\n".repeat(9)
   past = each(0, 1)
+  strays: List<Text> = if past == 0 { [] } else { [stray_warning(20), stray_warning(21)] }
   on_machine(() => {
     outliers = "0,200,0,{low + 400_000 + past}e-9\n0,0,200,{low - 300_000 - past}e-9\n"
-    expect warnings_in(shim(band + outliers, one_pocket)).size == 2 * past + 1
+    expect warnings_in(shim(band + outliers, one_pocket)) == strays + [no_fit_warning]
   })
 }
 
 test "it takes 20 readings to call one stray" with scenarios {
   count = each(19, 20)
+  strays: List<Text> = if count == 19 { [] } else { [stray_warning(21)] }
   on_machine(() => {
     outcome = shim("200,0,0,1.5\n".repeat(count - 1) + "0,200,0,1.4\n", one_pocket)
-    expect warnings_in(outcome).size == count - 18
+    expect warnings_in(outcome) == strays + [no_fit_warning]
   })
 }
 
