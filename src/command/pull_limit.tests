@@ -206,6 +206,40 @@ test "a change that the limit needs doesn't have to earn its price" with scenari
   })
 }
 
+test "a second tray is opened at any price, if the first alone would spoil the field"
+    with scenarios {
+  expected = """
+    {no_fit_warning}
+    Warning: tray A is over the pull limit now. Take care drawing it out.
+
+    Change 2 pockets in 2 trays. Plates to add: 0, to remove: 6.
+
+    Tray A
+      pocket 1  remove  2  (5 -> 3)
+
+    Tray B
+      pocket 1  remove  4  (5 -> 1)
+
+    Field at 2 readings         now  predicted
+      peak to peak (ppm)       5.33       1.03
+      rms (ppm)                2.67       0.52
+      mean (T)            1.5000040  1.5000246
+
+    Pull on each tray when seated, in newtons toward +z
+      tray  plates  iron (kg)  pull now  pull after
+      A          3      0.005       5.1         3.1
+      B          1      0.002       0.5         0.1
+
+    """
+
+  readings = "200.0,0.0,0.0,1.500008\n-200.0,0.0,0.0,1.5\n"
+  pockets = "A,1,360.0,0.0,0.0,8,5,3.0\nB,1,-380.0,0.0,0.0,8,5,0.3\n"
+  on_machine(() => {
+    expect shim(readings, pockets, "--rework-price 100.0 --max-pull 3.5")
+      == CommandResult { stdout: expected }
+  })
+}
+
 test "the limit is kept with a fit, and its warning comes last" with scenarios {
   readings = """
     200.0,0.0,0.0,1.499978586
