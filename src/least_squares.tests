@@ -26,7 +26,7 @@ test "terms that all but vanish at first don't upset the fit" {
   expect plane.predict([0.0, 1.0]).is_near(4.0, 1e-12)
 }
 
-type Few = Int where 1 <= it <= 6
+type UpToSix = Int where 1 <= it <= 6
 
 // Each term has a size of its own, from 1e-20 to 1e20.
 fn drawn_rows(edit rng: random.Rng, count: Size, terms: Size) -> List<List<F64>> {
@@ -35,7 +35,11 @@ fn drawn_rows(edit rng: random.Rng, count: Size, terms: Size) -> List<List<F64>>
 }
 
 // That's the condition for the least sum of squares.
-test "no term could take up any of what the fit leaves" (seed: Int, terms: Few, spare: Few) {
+test "no term could take up any of what the fit leaves" (
+  seed: Int,
+  terms: UpToSix,
+  spare: UpToSix,
+) {
   var rng = random.new(seed)
   rows = drawn_rows(edit rng, terms + spare, terms)
   values = rows.map(_ => rng.float())
@@ -48,7 +52,11 @@ test "no term could take up any of what the fit leaves" (seed: Int, terms: Few, 
 }
 
 // A value's weight is the prediction when it's 1 and the others are 0.
-test "the squared weights are those of the values, one by one" (seed: Int, terms: Few, spare: Few) {
+test "the squared weights are those of the values, one by one" (
+  seed: Int,
+  terms: UpToSix,
+  spare: UpToSix,
+) {
   var rng = random.new(seed)
   drawn = drawn_rows(edit rng, terms + spare + 1, terms)
   (place, rows) = (drawn[0], drawn[1..])

@@ -1,5 +1,5 @@
 import math
-import ./samples { one_tray, pulled, scattered }
+import ./samples { Several, one_tray, pulled, pulled_by_tenths, scattered }
 
 // Follows the remedies to their end, with a plate in each pocket at its own cost.
 fn remedied(limit: Limit, take counts: List<Int>, costs: [F64]) -> List<Int> {
@@ -41,17 +41,15 @@ test "where nothing nearby cancels, the tray is put back as it was, or else empt
   expect remedied(Limit(magnet, 0.1), [2, 3], [1.0, 1.0]) == expected
 }
 
-type Several = Int where 1 <= it <= 30
-type Exponent = Int where -18 <= it <= 3
-type Pulls = [i8; 30]
+type ExtremeExponent = Int where -18 <= it <= 3
 
 test "any tray ends up within any limit, with counts that fit" (
   seed: Int,
   pockets: Several,
-  newtons: Pulls,
-  exponent: Exponent,
+  tenths: [i8; 40],
+  exponent: ExtremeExponent,
 ) {
-  magnet = pulled(scattered(seed, pockets, 2, 1.0), newtons.map(one => F64(one) / 10.0))
+  magnet = pulled_by_tenths(scattered(seed, pockets, 2, 1.0), tenths)
   limit = Limit(magnet, 10.0.powi(exponent))
   costs = List.filled_by(pockets, at => F64(at % 4 - 1))
   counts = remedied(limit, magnet.present_counts(), costs)

@@ -1,4 +1,4 @@
-import ./samples { one_tray, pulled, scattered, seesaw }
+import ./samples { Dozen, Exponent, one_tray, pulled, pulled_by_tenths, scattered, seesaw }
 
 fn walk_from_present(magnet: Magnet, newtons: F64) -> List<List<Int>> {
   limit = Limit(magnet, newtons)
@@ -29,9 +29,6 @@ test "counts that only tie with the present field aren't a mend" {
   expect walk_from_present(magnet, 3.5) == []
 }
 
-type Dozen = Int where 1 <= it <= 12
-type Exponent = Int where -4 <= it <= 3
-
 test "whatever it finds keeps the limit and evens the field" (
   seed: Int,
   pockets: Dozen,
@@ -40,8 +37,7 @@ test "whatever it finds keeps the limit and evens the field" (
   tenths: [i8; 12],
   exponent: Exponent,
 ) {
-  plain = scattered(seed, pockets, readings + 1, 10.0.powi(volume))
-  magnet = pulled(plain, tenths.map(one => F64(one) / 10.0))
+  magnet = pulled_by_tenths(scattered(seed, pockets, readings + 1, 10.0.powi(volume)), tenths)
   for counts in walk_from_present(magnet, 10.0.powi(exponent)) {
     expect is_within(magnet, counts, 10.0.powi(exponent))
     expect spread(predict(magnet, counts)) < spread(magnet.present_field)

@@ -1,6 +1,4 @@
-import ./samples { one_tray, pulled, scanner, seesaw }
-
-const free = Prices { iron: 0.0, rework: 0.0 }
+import ./samples { free, one_tray, pulled, scanner, seesaw }
 
 test "it walks to the best count, and stops at a full or an empty pocket" {
   expect refine(seesaw(4.0), free, [0, 0]) == [4, 0]

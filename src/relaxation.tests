@@ -1,8 +1,8 @@
 import ./pull { is_within }
-import ./samples { full_scanner, one_tray, pulled, scanner, scattered, seesaw }
+import ./samples {
+  Several, free, full_scanner, one_tray, pulled, pulled_by_tenths, scanner, scattered, seesaw,
+}
 import ./simplex { shadow_prices }
-
-const free = Prices { iron: 0.0, rework: 0.0 }
 
 test "the linear program levels the field with a fraction, which is then rounded" {
   magnet = seesaw(4.0)
@@ -168,14 +168,13 @@ test "at a scanner's size, the linear program reaches its optimum" {
   expect total.is_near(lower_bound(relaxation, prices), 0.1)
 }
 
-type Several = Int where 1 <= it <= 40
-type Exponent = Int where -2 <= it <= 3
+type MildExponent = Int where -2 <= it <= 3
 
 test "the linear program reaches its optimum with any pockets" (
   seed: Int,
   pockets: Several,
   readings: Several,
-  volume: Exponent,
+  volume: MildExponent,
   iron: u8,
   rework: u8,
 ) {
@@ -216,10 +215,10 @@ test "it brings a tray within the limit at any price" {
 
 test "the rounded counts keep a limit, even one that's finer than a plate" (
   seed: Int,
-  newtons: [i8; 30],
-  exponent: Exponent,
+  tenths: [i8; 30],
+  exponent: MildExponent,
 ) {
-  magnet = pulled(scanner(seed).0, newtons.map(one => F64(one) / 10.0))
+  magnet = pulled_by_tenths(scanner(seed).0, tenths)
   limit = Limit(magnet, 10.0.powi(exponent) + 0.005)
   var relaxation = Relaxation(magnet, Prices { iron: 1.0, rework: 0.01 }, limit: limit)
   expect is_within(magnet, relaxation.round(), limit.newtons)
@@ -230,13 +229,12 @@ test "it keeps a limit with any pockets" (
   seed: Int,
   pockets: Several,
   readings: Several,
-  volume: Exponent,
+  volume: MildExponent,
   tenths: [i8; 40],
-  exponent: Exponent,
+  exponent: MildExponent,
   rework: u8,
 ) {
-  plain = scattered(seed, pockets, readings + 1, 10.0.powi(volume))
-  magnet = pulled(plain, tenths.map(one => F64(one) / 10.0))
+  magnet = pulled_by_tenths(scattered(seed, pockets, readings + 1, 10.0.powi(volume)), tenths)
   limit = Limit(magnet, 10.0.powi(exponent) + 0.005)
   var relaxation = Relaxation(magnet, Prices { iron: 1.0, rework: F64(rework) }, limit: limit)
   expect is_within(magnet, relaxation.round(), limit.newtons)

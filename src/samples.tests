@@ -1,11 +1,18 @@
-// Magnets for the tests of other modules.
+// Magnets, prices and ranges to draw from, for the tests of other modules.
 
 import math { pi, tau }
 import random
 import vectors
 import ./magnet { Magnet }
 import ./plate { Plate }
+import ./prices { Prices }
 import ./survey { Pocket, Reading }
+
+pub const free = Prices { iron: 0.0, rework: 0.0 }
+
+pub type Dozen = Int where 1 <= it <= 12
+pub type Several = Int where 1 <= it <= 40
+pub type Exponent = Int where -4 <= it <= 3  // of a power of ten
 
 // In a 1 T field, this plate adds 2 ppm at 100 mm along z, and takes away 1 ppm at 100 mm across.
 pub const unit_plate = Plate { volume: 6.283185307179586, saturation: 2.0 }
@@ -38,6 +45,11 @@ pub fn pulled(magnet: Magnet, newtons: [F64]) -> Magnet {
   })
 
   Magnet(magnet.readings, pockets, magnet.plate) catch e { panic("{e}") }
+}
+
+// The same, with pulls that a test has drawn, in tenths of a newton. Any spare ones are ignored.
+pub fn pulled_by_tenths(magnet: Magnet, tenths: [i8]) -> Magnet {
+  pulled(magnet, tenths.map(one => F64(one) / 10.0))
 }
 
 // The same magnet in a field that falls off toward both ends of the bore.

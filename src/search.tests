@@ -6,11 +6,10 @@ import ./pull { net_pull }
 import ./relaxation { lower_bound }
 import ./report { report }
 import ./samples {
-  full_scanner, in_bore, pocket, pulled, reading, scanner, scattered, seesaw, unit_plate,
+  Dozen, Exponent, Several, free, full_scanner, in_bore, pocket, pulled, pulled_by_tenths, reading,
+  scanner, scattered, seesaw, unit_plate,
 }
 import ./survey { Count, Pocket, Reading, Tesla }
-
-const free = Prices { iron: 0.0, rework: 0.0 }
 
 fn opened(plan: Plan) -> Int {
   List.filled_by(plan.counts.size, at => plan.instruction(at)).count(step => step is not :leave)
@@ -100,9 +99,6 @@ test "the trays aren't left alone when several plates in one pocket would pay fo
   expect prices.total(magnet, find_plan(magnet, prices).counts) <= prices.total(magnet, emptied)
 }
 
-type Exponent = Int where -4 <= it <= 3
-type Several = Int where 1 <= it <= 40
-
 test "every change pays for itself, with any pockets and plates of any size" (
   seed: Int,
   pockets: Several,
@@ -134,8 +130,6 @@ fn best_with_one_change(magnet: Magnet, prices: Prices, counts: [Int]) -> F64 {
 
   best
 }
-
-type Dozen = Int where 1 <= it <= 12
 
 // Rework is priced as a share of the present spread, since the hard cases are where few pockets
 // pay.
@@ -332,8 +326,7 @@ test "with any pulls, a plan keeps the limit, and no change to one pocket that k
   iron: Exponent?,
   rework: u8,
 ) {
-  plain = scattered(seed, pockets, readings + 1, 10.0.powi(volume))
-  magnet = pulled(plain, tenths.map(one => F64(one) / 10.0))
+  magnet = pulled_by_tenths(scattered(seed, pockets, readings + 1, 10.0.powi(volume)), tenths)
   prices = Prices {
     iron: iron.map(exponent => 10.0.powi(exponent)) else 0.0,
     rework: F64(rework) / 500.0 * magnet.ppm(spread(magnet.present_field)),

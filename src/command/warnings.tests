@@ -78,13 +78,13 @@ fn is_stray(field: Int, fields: [Int]) -> Bool {
 }
 
 type Tenths = Int where 1 <= it <= 110
-type Several = Int where 15 <= it <= 45
+type ReadingCount = Int where 15 <= it <= 45
 
 // Most readings are in a band, and the others are whole numbers of its widths away, give or take a
 // nanotesla. So they're often just on a limit, or just past it.
 test "every stray reading is warned of by its line, and no other is" (
   seed: Int,
-  count: Several,
+  count: ReadingCount,
   strength: Tenths,
 ) with scenarios {
   var rng = random.new(seed), readings = "", fields = List<Int>(), lines = List<Int>()
