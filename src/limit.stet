@@ -2,7 +2,7 @@
 
 import ./magnet { Magnet }
 import ./plate { Positive }
-import ./pull { is_within, net_pull, plate_pull, pockets_of, tray_names }
+import ./pull { is_over_limit, is_within, net_pull, plate_pull, pockets_of, tray_names }
 
 // Adds plates to a pocket, or removes them if `plates` is negative.
 pub data Move { pocket: Size, plates: Int }
@@ -39,13 +39,15 @@ pub fn Limit.pull(self, tray: Size, counts: [Int]) -> F64 {
 pub fn Limit.added_pull(self, move: Move) -> F64 { F64(move.plates) * @of_plate[move.pocket] }
 
 // How far a pull is over the limit, or 0 if it's within it.
-pub fn Limit.excess(self, pull: F64) -> F64 { max(pull.abs() - @newtons, 0.0) }
+fn Limit.excess(self, pull: F64) -> F64 {
+  if is_over_limit(pull, @newtons) { pull.abs() - @newtons } else { 0.0 }
+}
 
-// The excess of the very figure that the report would have.
-pub fn Limit.excess_after(self, tray: Size, counts: [Int], moves: [Move]) -> F64 {
+// The very figure that the report would have.
+pub fn Limit.pull_after(self, tray: Size, counts: [Int], moves: [Move]) -> F64 {
   var after = copy counts
   for move in moves { after[move.pocket] += move.plates }
-  @excess(@pull(tray, after))
+  @pull(tray, after)
 }
 
 // The fewest plates in one pocket that bring `pull` within the limit, or as near it as they can.
@@ -62,9 +64,9 @@ pub fn Limit.correction(self, pull: F64, at: Size, counts: [Int]) -> Move {
 // least `cost` for each newton. Each takes a share off the excess, so they come to an end.
 pub fn Limit.remedy(self, tray: Size, counts: [Int], cost: fn([Move]) -> F64) -> List<Move>? {
   pull = @pull(tray, counts)
-  excess = @excess(pull)
-  if excess == 0.0 { return none }
+  if not is_over_limit(pull, @newtons) { return none }
 
+  excess = @excess(pull)
   pockets = @trays[tray]
   goal = excess * (1.0 - 0.5 / F64(pockets.size))
   var choices: List<List<Move>> = pockets.map(at => [@correction(pull, at, counts)])
@@ -72,7 +74,10 @@ pub fn Limit.remedy(self, tray: Size, counts: [Int], cost: fn([Move]) -> F64) ->
   if choices.is_empty() { choices = @pairs_under(goal, tray, counts) }
 
   best = choices.find_min_by(moves => cost(moves) / (excess - @estimated_excess(pull, moves)))
-  if best is some(at) and @excess_after(tray, counts, choices[at]) < goal { return choices[at] }
+  if best is some(at) and @excess(@pull_after(tray, counts, choices[at])) < goal {
+    return choices[at]
+  }
+
   @last_resort(tray, counts)
 }
 
@@ -105,8 +110,8 @@ fn Limit.pairs_under(self, goal: F64, tray: Size, counts: [Int]) -> List<List<Mo
 // Puts the tray back as it was, or if that's over the limit, takes out every plate that's pulled.
 fn Limit.last_resort(self, tray: Size, counts: [Int]) -> List<Move> {
   present = @magnet.present_counts()
-  was_within = @excess(@pull(tray, present)) == 0.0
+  was_over = is_over_limit(@pull(tray, present), @newtons)
   @trays[tray].filter(at => @of_plate[at] != 0.0).map(at => {
-    Move { pocket: at, plates: (if was_within { present[at] } else { 0 }) - counts[at] }
+    Move { pocket: at, plates: (if was_over { 0 } else { present[at] }) - counts[at] }
   })
 }

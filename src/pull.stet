@@ -37,10 +37,12 @@ pub fn net_pull(magnet: Magnet, pockets: [Size], counts: [Int]) -> F64 {
   math.sum(pulls(magnet, pockets, counts))
 }
 
-// With these counts, the tray is pulled by at most `max_pull`, toward +z or -z.
+// The limit holds toward +z and -z alike, and a pull that's just equal to it is within it.
+pub fn is_over_limit(pull: F64, newtons: Positive) -> Bool { not (-newtons <= pull <= newtons) }
+
 pub fn is_tray_within(magnet: Magnet, tray: Str, counts: [Int], max_pull: Positive?) -> Bool {
   newtons = max_pull else return true
-  -newtons <= net_pull(magnet, pockets_of(magnet, tray), counts) <= newtons
+  not is_over_limit(net_pull(magnet, pockets_of(magnet, tray), counts), newtons)
 }
 
 pub fn is_within(magnet: Magnet, counts: [Int], max_pull: Positive?) -> Bool {

@@ -6,6 +6,7 @@ import ./limit { Limit, Move }
 import ./magnet { Magnet }
 import ./plan { fits, predict, spread }
 import ./prices { Prices }
+import ./pull { is_over_limit }
 
 // A move has to gain this many ppm, so that the search doesn't creep on by gains nobody could
 // measure.
@@ -127,7 +128,9 @@ fn Search.allows(self, move: Move) -> Bool {
 
 fn Search.keeps_limit(self, moves: [Move]) -> Bool {
   if @limit is not some(limit) { return true }
-  moves.all(move => limit.excess_after(limit.tray_of[move.pocket], @counts, moves) == 0.0)
+  moves.all(move => {
+    not is_over_limit(limit.pull_after(limit.tray_of[move.pocket], @counts, moves), limit.newtons)
+  })
 }
 
 // The spread after a move, plus what the move adds to the price.

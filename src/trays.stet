@@ -3,7 +3,7 @@
 import ./magnet { Magnet }
 import ./plan { Plan }
 import ./plate { Positive }
-import ./pull { net_pull, pockets_of, tray_names }
+import ./pull { is_over_limit, net_pull, pockets_of, tray_names }
 
 pub data Tray {
   name: Text,
@@ -16,7 +16,7 @@ pub data Tray {
 
 // It's over the limit once the plan has been followed.
 pub fn Tray.ends_over(self, max_pull: Positive?) -> Bool {
-  max_pull is some(newtons) and not (-newtons <= @pull_after <= newtons)
+  max_pull is some(newtons) and is_over_limit(@pull_after, newtons)
 }
 
 // Trays and pockets keep the order of the pockets file.

@@ -3,6 +3,7 @@
 
 import ./misfit { worst_misfit }
 import ./plan { Plan, spread }
+import ./pull { is_over_limit }
 import ./survey { Reading, Tesla }
 import ./trays { trays_of }
 
@@ -25,12 +26,12 @@ fn trays_over_limit(plan: Plan) -> List<Text> {
   claim if plan.max_pull is none { result.is_empty() }
   claim if plan.max_pull is some(newtons) {
     every tray in trays_of(plan) {
-      result.has(tray.name) == (tray.pull_now > newtons or tray.pull_now < -newtons)
+      result.has(tray.name) == not (-newtons <= tray.pull_now <= newtons)
     }
   }
 
   newtons = plan.max_pull else return []
-  trays_of(plan).filter(tray => tray.pull_now.abs() > newtons).map(tray => tray.name)
+  trays_of(plan).filter(tray => is_over_limit(tray.pull_now, newtons)).map(tray => tray.name)
 }
 
 fn doubts(plan: Plan) -> List<Warning> {
