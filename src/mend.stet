@@ -6,9 +6,10 @@
 // round, which moves it on from where refining would be stuck.
 
 import math
+import ./evenness { beats_present, spread }
 import ./limit { Limit, Move }
 import ./magnet { Magnet }
-import ./plan { fits, predict, spread }
+import ./plan { fits, predict }
 import ./pull { is_within }
 import ./steps { Step, with_finer_steps }
 
@@ -93,11 +94,14 @@ fn Mender.mend_from(self, take counts: List<Int>, rounds: Int) -> List<Int>? {
   figures = scaled(@magnet, predict(@magnet, counts)) + pulls
   var walk = Walk { magnet: @magnet, counts, weights: List.filled(figures.size, 1.0), figures }
   present = spread(@magnet.present_field)
-  var best: List<Int>? = none, best_spread = present
+  var best: List<Int>? = none, best_spread = Int.max_value()
   for _ in 0..rounds {
     // The figures only guide the walk, so their rounding errors can't pass for a mend.
-    reached = spread(predict(@magnet, walk.counts))
-    if reached < best_spread and is_within(@magnet, walk.counts, @limit.newtons) {
+    field = predict(@magnet, walk.counts)
+    reached = spread(field)
+    if reached < best_spread
+        and beats_present(@magnet, field)
+        and is_within(@magnet, walk.counts, @limit.newtons) {
       (best, best_spread) = (walk.counts, reached)
       if F64(reached) <= goal * F64(present) { break }
     }

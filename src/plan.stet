@@ -1,6 +1,7 @@
 // A plan is all that the report can print, and this module is the only way to make one. So its
 // rules hold whatever counts the search proposes.
 
+import ./evenness { beats_present, is_more_even }
 import ./magnet { Magnet }
 import ./plate { Positive }
 import ./pull { is_within }
@@ -40,33 +41,6 @@ pub spec fn changes_nothing(magnet: Magnet, counts: [Int]) -> Bool {
   every at, count in counts { count == magnet.pockets[at].plates }
 }
 
-// Some two of the old values are further apart than any two of the new ones.
-pub spec fn is_more_even(after: [Int], before: [Int]) -> Bool {
-  any high in before {
-    any low in before {
-      every a in after {
-        every b in after { a - b < high - low }
-      }
-    }
-  }
-}
-
-// The highest value minus the lowest.
-pub fn spread(field: [Int]) -> Int {
-  require field.size > 0
-  claim every a in field {
-    every b in field { a - b <= result }
-  }
-
-  claim any high in field {
-    any low in field { high - low == result }
-  }
-
-  high = field.max() else panic("the field isn't empty")
-  low = field.min() else panic("the field isn't empty")
-  high - low
-}
-
 // The field at each point, if the pockets held these counts.
 pub fn predict(magnet: Magnet, counts: [Int]) -> List<Int> {
   require counts.size == magnet.pockets.size
@@ -101,7 +75,7 @@ pub fn Plan.new(magnet: Magnet, proposed: [Int], max_pull: Positive? = none) -> 
   }
 
   field = predict(magnet, proposed)
-  if spread(field) < spread(magnet.present_field) and is_within(magnet, proposed, max_pull) {
+  if beats_present(magnet, field) and is_within(magnet, proposed, max_pull) {
     return Plan { magnet, counts: proposed, field, max_pull }
   }
 

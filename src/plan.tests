@@ -1,6 +1,5 @@
+import ./evenness { spread }
 import ./samples { pocket, pulled, reading, seesaw, unit_plate }
-
-expect spread([3, -2, 7, 7]) == 9
 
 test "counts that even the field are adopted" {
   magnet = seesaw(4.0, right_plates: 1, left_plates: 3)

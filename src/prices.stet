@@ -1,7 +1,8 @@
 // What the search minimizes: the spread, plus a price for the iron and the rework, all in ppm.
 
+import ./evenness { beats_present, spread }
 import ./magnet { Magnet }
-import ./plan { fits, predict, spread }
+import ./plan { fits, predict }
 import ./plate { Positive }
 import ./pull { is_tray_within, is_within }
 
@@ -65,12 +66,12 @@ pub fn Prices.first_unpaid(self, magnet: Magnet, counts: [Int], max_pull: Positi
 
 // How many ppm wider the spread of `field` would be without this change to one pocket.
 fn gain(magnet: Magnet, field: [Int], at: Size, change: Int) -> F64 {
-  magnet.ppm(spread_without(magnet, field, at, change) - spread(field))
+  magnet.ppm(spread(field_without(magnet, field, at, change)) - spread(field))
 }
 
-fn spread_without(magnet: Magnet, field: [Int], at: Size, change: Int) -> Int {
+fn field_without(magnet: Magnet, field: [Int], at: Size, change: Int) -> List<Int> {
   effect = magnet.effects[at]
-  spread(List.filled_by(field.size, point => field[point] - change * effect[point]))
+  List.filled_by(field.size, point => field[point] - change * effect[point])
 }
 
 // Without the change to this pocket, its tray would be over the limit. Or the field would be no
@@ -81,6 +82,6 @@ fn is_needed(magnet: Magnet, counts: [Int], field: [Int], at: Size, max_pull: Po
   without[at] = pocket.plates
   if not is_tray_within(magnet, pocket.tray, without, max_pull) { return true }
 
-  spread_without(magnet, field, at, counts[at] - pocket.plates) >= spread(magnet.present_field)
+  not beats_present(magnet, field_without(magnet, field, at, counts[at] - pocket.plates))
     and not is_within(magnet, magnet.present_counts(), max_pull)
 }

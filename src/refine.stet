@@ -2,9 +2,10 @@
 // With a pull limit, it first brings every tray within that, and then keeps them there.
 
 import math
+import ./evenness { spread, widest_better_spread }
 import ./limit { Limit, Move }
 import ./magnet { Magnet }
-import ./plan { fits, predict, spread }
+import ./plan { fits, predict }
 import ./prices { Prices }
 import ./pull { is_over_limit }
 
@@ -21,7 +22,7 @@ type Search {
   prices: Prices,
   limit: Limit?,
   counts: List<Int>,
-  field: List<Int>,
+  field: List<Int> = [],
   spread: F64 = 0.0,              // in ppm
   order: List<Size> = [],         // The points, from the extremes inward.
   ceiling: F64 = F64.infinity(),  // No move may leave more spread than this, in ppm.
@@ -37,8 +38,8 @@ pub fn refine(
   proved require fits(magnet, counts)
   claim fits(magnet, result) and prices.each_change_pays(magnet, result, limit?.newtons)
 
-  var search = Search { magnet, prices, limit, field: predict(magnet, counts), counts }
-  search.review_field()
+  var search = Search { magnet, prices, limit, counts }
+  search.set_field(predict(magnet, search.counts))
   if limit is some(given) { search.bring_within(given) }
 
   for _ in 0..max_passes {
@@ -232,9 +233,8 @@ fn Search.has_room(self, moves: [Move]) -> Bool {
 fn Search.make(edit self, moves: [Move]) {
   proved require are_in_different_pockets(moves) and @has_room(moves)
 
-  @field = List.filled_by(@field.size, point => @field_after(moves, point))
   for move in moves { @counts[move.pocket] += move.plates }
-  @review_field()
+  @set_field(List.filled_by(@field.size, point => @field_after(moves, point)))
 }
 
 // Undoes each change that doesn't pay for itself, even if that saves less than `least_gain`.
@@ -247,8 +247,7 @@ fn Search.undo_unpaid(edit self) -> Bool {
     undid = true
   }
 
-  @field = predict(@magnet, @counts)
-  @review_field()
+  @set_field(predict(@magnet, @counts))
   undid
 }
 
@@ -268,18 +267,28 @@ fn Search.field_after(self, moves: [Move], point: Size) -> Int {
   @field[point] + moves.sum(move => move.plates * @magnet.effects[move.pocket][point])
 }
 
-fn Search.review_field(edit self) {
-  @spread = @magnet.ppm(spread(@field))
+// Sets the field, and all that's worked out from it.
+fn Search.set_field(edit self, take field: List<Int>) {
+  @spread = @magnet.ppm(spread(field))
+  @ceiling = @ceiling_at(@spread)
+  @order = extremes_first(field)
+  @field = field
+}
 
-  // A tray that's over the limit can only be mended by a plan that evens the field. So once the
-  // counts do that, no saving may undo it.
+// A tray that's over the limit can only be mended by a plan that evens the field. So once the
+// counts do that, no saving may undo it.
+fn Search.ceiling_at(self, spread_ppm: F64) -> F64 {
   if @limit is some(limit) and limit.is_broken_now {
-    most = @magnet.ppm(spread(@magnet.present_field) - 1)
-    @ceiling = if @spread <= most { most } else { F64.infinity() }
+    widest = @magnet.ppm(widest_better_spread(@magnet))
+    if spread_ppm <= widest { return widest }
   }
 
-  rising = List.filled_by(@field.size, point => point).sorted_by(point => @field[point])
-  @order = List.filled_by(rising.size, at => if at % 2 == 0 {
+  F64.infinity()
+}
+
+fn extremes_first(field: [Int]) -> List<Size> {
+  rising = List.filled_by(field.size, point => point).sorted_by(point => field[point])
+  List.filled_by(rising.size, at => if at % 2 == 0 {
     rising[at / 2]
   } else {
     rising[rising.size - 1 - at / 2]

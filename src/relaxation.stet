@@ -8,9 +8,10 @@
 // move however even the field is, so the unit is then at least the effect of any one plate.
 
 import math
+import ./evenness { spread }
 import ./limit { Limit, Move }
 import ./magnet { Magnet }
-import ./plan { fits, spread }
+import ./plan { fits }
 import ./prices { Prices }
 import ./simplex { Solver, Variable }
 

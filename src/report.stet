@@ -2,9 +2,10 @@
 
 import math
 import unicode
+import ./evenness { spread }
 import ./magnet { Magnet, mean_tesla }
 import ./misfit { printed_ppm, worst_misfit }
-import ./plan { Plan, spread }
+import ./plan { Plan }
 import ./survey { Pocket }
 import ./trays { Tray, lists_its_changes, trays_of }
 import ./warnings { Warning, warnings_for }

@@ -1,9 +1,10 @@
 // Finds the plan: it solves the linear program, rounds the answer and refines it.
 
+import ./evenness { beats_present, is_more_even }
 import ./limit { Limit }
 import ./magnet { Magnet }
 import ./mend { Mender }
-import ./plan { Plan, changes_nothing, fits, is_more_even, predict, spread }
+import ./plan { Plan, changes_nothing, fits, predict }
 import ./plate { Positive }
 import ./prices { Prices }
 import ./pull { is_within }
@@ -141,9 +142,6 @@ fn cheapest(magnet: Magnet, prices: Prices, found: [List<Int>]) -> List<Int> {
 fn cheapest_mend(magnet: Magnet, prices: Prices, found: [List<Int>]) -> List<Int>? {
   claim if result is some(counts) { found.has(counts) }
 
-  found.filter(counts => evens_field(magnet, counts)).min_by(counts => prices.total(magnet, counts))
-}
-
-fn evens_field(magnet: Magnet, counts: [Int]) -> Bool {
-  spread(predict(magnet, counts)) < spread(magnet.present_field)
+  evening = found.filter(counts => beats_present(magnet, predict(magnet, counts)))
+  evening.min_by(counts => prices.total(magnet, counts))
 }

@@ -1,5 +1,6 @@
 import math
 import vectors
+import ./evenness { spread }
 import ./harmonics { Harmonics }
 import ./plate { Plate }
 import ./pull { net_pull }
@@ -314,6 +315,10 @@ fn keeps_limit(magnet: Magnet, tenths: [i8], counts: [Int], most: Int) -> Bool {
   var trays = Map<Text, Int>()
   for at, one in magnet.pockets { trays.get_or_insert(one.tray, 0) += counts[at] * tenths[at] }
   trays.all((_, pull) => pull.abs() <= most)
+}
+
+fn evens_field(magnet: Magnet, counts: [Int]) -> Bool {
+  spread(predict(magnet, counts)) < spread(magnet.present_field)
 }
 
 test "with any pulls, a plan keeps the limit, and no change to one pocket that keeps it is better" (

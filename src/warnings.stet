@@ -1,8 +1,9 @@
 // Reasons to doubt a plan or to take care. They're found from the finished plan, so they can't
 // change it.
 
+import ./evenness { spread }
 import ./misfit { worst_misfit }
-import ./plan { Plan, spread }
+import ./plan { Plan }
 import ./pull { is_over_limit }
 import ./survey { Reading, Tesla }
 import ./trays { trays_of }

@@ -1,0 +1,10 @@
+import ./samples { seesaw }
+
+expect spread([3, -2, 7, 7]) == 9
+
+test "a field beats the present one by as little as a femtotesla, at any level, but not by a tie" {
+  magnet = seesaw(4.0)
+  level = each(0, -7, 1_000_000_000_000_000)
+  expect beats_present(magnet, [level, level + 3_999_999_999])
+  expect not beats_present(magnet, [level, level + each(4_000_000_000, 4_000_000_001)])
+}
