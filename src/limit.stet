@@ -1,11 +1,9 @@
 // The pull limit as the search sees it, and how a tray that's over it is brought within it.
 
 import ./magnet { Magnet }
+import ./move { Move }
 import ./plate { Positive }
 import ./pull { is_over_limit, is_within, net_pull, plate_pull, pockets_of, tray_names }
-
-// Adds plates to a pocket, or removes them if `plates` is negative.
-pub data Move { pocket: Size, plates: Int }
 
 pub type Limit {
   magnet: read Magnet,
@@ -93,8 +91,8 @@ fn Limit.pairs_under(self, goal: F64, tray: Size, counts: [Int]) -> List<List<Mo
   var pairs = List<List<Move>>()
   for at in @trays[tray] {
     for plates in [-1, 1] {
-      if not (-counts[at] <= plates <= @magnet.pockets[at].capacity - counts[at]) { continue }
       first = Move { pocket: at, plates }
+      if not first.has_room(@magnet, counts) { continue }
       for other in @trays[tray] {
         second = @correction(pull + @added_pull(first), other, counts)
         if other != at and @estimated_excess(pull, [first, second]) < goal {

@@ -7,8 +7,9 @@
 
 import math
 import ./evenness { beats_present, spread }
-import ./limit { Limit, Move }
+import ./limit { Limit }
 import ./magnet { Magnet }
+import ./move { Move }
 import ./plan { fits, predict }
 import ./pull { is_within }
 import ./steps { Step, with_finer_steps }
@@ -131,9 +132,7 @@ fn Walk.try_steps(edit self, steps: [Step]) {
 }
 
 fn Walk.has_room(self, step: Step, times: Int) -> Bool {
-  step.moves.all(move => {
-    0 <= i128(times) * move.plates + @counts[move.pocket] <= @magnet.pockets[move.pocket].capacity
-  })
+  step.moves.all(move => move.repeated(times) is some(whole) and whole.has_room(@magnet, @counts))
 }
 
 // A pocket's work is the square root of its change, so that opening it counts the most, and fewer
@@ -159,9 +158,9 @@ simd fn Walk.penalty_after(self, step: Step, times: Int) -> F64 {
 fn Walk.make(edit self, step: Step, times: Int) {
   for at, change in step.effect { @figures[at] += F64(times) * change }
   for move in step.moves {
-    count = @counts[move.pocket] + times * move.plates
-    if not (0 <= count <= @magnet.pockets[move.pocket].capacity) { panic("the step has room") }
-    @counts[move.pocket] = count
+    whole = Move { ..move, plates: times * move.plates }
+    if not whole.has_room(@magnet, @counts) { panic("the step has room") }
+    @counts[move.pocket] += whole.plates
   }
 }
 

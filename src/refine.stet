@@ -3,8 +3,9 @@
 
 import math
 import ./evenness { spread, widest_better_spread }
-import ./limit { Limit, Move }
+import ./limit { Limit }
 import ./magnet { Magnet }
+import ./move { Move }
 import ./plan { fits, predict }
 import ./prices { Prices }
 import ./pull { is_over_limit }
@@ -76,8 +77,10 @@ fn Search.moves(self) -> List<Move> {
   for at, pocket in @magnet.pockets {
     undo = pocket.plates - @counts[at]
     if undo.abs() > 1 { moves.push(Move { pocket: at, plates: undo }) }
-    if @counts[at] > 0 { moves.push(Move { pocket: at, plates: -1 }) }
-    if @counts[at] < pocket.capacity { moves.push(Move { pocket: at, plates: 1 }) }
+    for plates in [-1, 1] {
+      move = Move { pocket: at, plates }
+      if move.has_room(@magnet, @counts) { moves.push(move) }
+    }
   }
 
   moves
@@ -224,10 +227,7 @@ spec fn are_in_different_pockets(moves: [Move]) -> Bool {
 }
 
 fn Search.has_room(self, moves: [Move]) -> Bool {
-  moves.all(move => {
-    count = @counts[move.pocket]
-    -count <= move.plates <= @magnet.pockets[move.pocket].capacity - count
-  })
+  moves.all(move => move.has_room(@magnet, @counts))
 }
 
 fn Search.make(edit self, moves: [Move]) {

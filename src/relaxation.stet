@@ -9,8 +9,9 @@
 
 import math
 import ./evenness { spread }
-import ./limit { Limit, Move }
+import ./limit { Limit }
 import ./magnet { Magnet }
+import ./move { Move }
 import ./plan { fits }
 import ./prices { Prices }
 import ./simplex { Solver, Variable }

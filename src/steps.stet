@@ -2,7 +2,7 @@
 // the field by many times its spread, so only such steps are fine enough to search by.
 
 import math
-import ./limit { Move }
+import ./move { Move }
 
 // What a plate adds to a step's squared length, so that steps don't grow to more than pockets hold.
 const plate_length = 0.003
@@ -55,7 +55,7 @@ fn Step.minus(self, times: Int, other: Step) -> Step? {
   var totals = Map.of(@moves, move => (move.pocket, move.plates))
   for move in other.moves {
     edit total = totals.get_or_insert(move.pocket, 0)
-    total = try total.checked_sub(try times.checked_mul(move.plates))
+    total = try total.checked_sub((try move.repeated(times)).plates)
   }
 
   totals.retain((_, plates) => plates != 0)
