@@ -1,5 +1,6 @@
 // How even a field is, and whether it's more even than the magnet's is now.
 
+import math
 import ./magnet { Magnet }
 
 // The highest value minus the lowest.
@@ -16,6 +17,15 @@ pub fn spread(field: [Int]) -> Int {
   high = field.max() else panic("the field isn't empty")
   low = field.min() else panic("the field isn't empty")
   high - low
+}
+
+// How far each value is above the mean, as a multiple of `unit`. A field has more digits than a
+// float keeps, and it's the last ones that differ. So the first value is taken from them all while
+// they're still whole numbers.
+pub fn centered(field: [Int], unit: F64) -> List<F64> {
+  offsets = field.map(value => F64(value - field[0]) / unit)
+  mean = math.sum(offsets) / F64(offsets.size)
+  offsets.map(offset => offset - mean)
 }
 
 // Some two of the old values are further apart than any two of the new ones.

@@ -26,7 +26,7 @@ pub type Magnet {
   pub readonly present_field: List<Int>,  // The field at each point.
   pub readonly effects: List<List<Int>>,  // What one plate adds, by pocket and then by point.
   pub readonly fit: Fit? = none,          // Of the readings, less the present plates' field.
-  one_ppm: F64,
+  pub readonly one_ppm: F64,              // A millionth of the mean reading.
 }
   claim @readings.size >= 2 and @effects.size == @pockets.size
   claim @present_field.size == @readings.size + if @fit is some(fit) { fit.sphere.size } else { 0 }

@@ -6,7 +6,7 @@
 // round, which moves it on from where refining would be stuck.
 
 import math
-import ./evenness { beats_present, spread }
+import ./evenness { beats_present, centered, spread }
 import ./limit { Limit }
 import ./magnet { Magnet }
 import ./move { Move }
@@ -47,7 +47,7 @@ pub fn Mender.new(magnet: Magnet, limit: Limit) -> Mender {
     if pocket.capacity == 0 { continue }
     var pulls = copy no_pull
     pulls[limit.tray_of[at]] = limit.of_plate[at] / limit.newtons
-    effect = scaled(magnet, magnet.effects[at]) + pulls
+    effect = field_figures(magnet, magnet.effects[at]) + pulls
     singles.push(Step { moves: [Move { pocket: at, plates: 1 }], effect })
   }
 
@@ -56,11 +56,8 @@ pub fn Mender.new(magnet: Magnet, limit: Limit) -> Mender {
 }
 
 // How far each value is above the mean, in halves of the present spread.
-fn scaled(magnet: Magnet, field: [Int]) -> List<F64> {
-  unit = F64(spread(magnet.present_field)) / 2.0
-  offsets = field.map(value => F64(value - field[0]) / unit)
-  mean = math.sum(offsets) / F64(offsets.size)
-  offsets.map(offset => offset - mean)
+fn field_figures(magnet: Magnet, field: [Int]) -> List<F64> {
+  centered(field, F64(spread(magnet.present_field)) / 2.0)
 }
 
 type Walk {
@@ -92,7 +89,7 @@ fn Mender.mend_from(self, take counts: List<Int>, rounds: Int) -> List<Int>? {
   claim if result is some(mend) { fits(@magnet, mend) }
 
   pulls = List.filled_by(@limit.trays.size, tray => @limit.pull(tray, counts) / @limit.newtons)
-  figures = scaled(@magnet, predict(@magnet, counts)) + pulls
+  figures = field_figures(@magnet, predict(@magnet, counts)) + pulls
   var walk = Walk { magnet: @magnet, counts, weights: List.filled(figures.size, 1.0), figures }
   present = spread(@magnet.present_field)
   var best: List<Int>? = none, best_spread = Int.max_value()

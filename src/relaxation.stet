@@ -8,7 +8,7 @@
 // move however even the field is, so the unit is then at least the effect of any one plate.
 
 import math
-import ./evenness { spread }
+import ./evenness { centered, spread }
 import ./limit { Limit }
 import ./magnet { Magnet }
 import ./move { Move }
@@ -150,9 +150,8 @@ fn useful_levers(
 // How far each value is above the mean, and then how far each is below it, as multiples of `unit`.
 // The constraints are in that order.
 fn both_ways(field: [Int], unit: Int) -> List<F64> {
-  offsets = field.map(value => F64(value - field[0]) / F64(unit))
-  mean = math.sum(offsets) / F64(offsets.size)
-  offsets.map(offset => offset - mean) + offsets.map(offset => mean - offset)
+  above = centered(field, F64(unit))
+  above + above.map(offset => -offset)
 }
 
 fn Relaxation.solve(edit self) {

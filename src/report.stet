@@ -2,7 +2,7 @@
 
 import math
 import unicode
-import ./evenness { spread }
+import ./evenness { centered, spread }
 import ./magnet { Magnet, mean_tesla }
 import ./misfit { printed_ppm, worst_misfit }
 import ./plan { Plan }
@@ -170,9 +170,8 @@ fn field_table(plan: Plan, heading: Str, points: Size) -> Text {
 
 // The root mean square of the values' differences from their mean.
 fn rms_ppm(magnet: Magnet, field: [Int]) -> F64 {
-  offsets = field.map(value => magnet.ppm(value - field[0]))
-  mean = math.sum(offsets) / F64(offsets.size)
-  (math.sum_of(offsets, offset => (offset - mean).powi(2)) / F64(offsets.size)).sqrt()
+  offsets = centered(field, magnet.one_ppm)
+  (math.sum_of(offsets, offset => offset.powi(2)) / F64(offsets.size)).sqrt()
 }
 
 fn pulls(magnet: Magnet, trays: [Tray]) -> Text {
