@@ -1,4 +1,5 @@
-// The pull limit as the search sees it, and how a tray that's over it is brought within it.
+// The pull limit as the search sees it, and the corrections and remedies that bring a tray within
+// it. The top of search.stet says how those differ from each other, and from a mend.
 
 import ./magnet { Magnet }
 import ./move { Move }

@@ -18,7 +18,7 @@ const least_gain = 1e-4
 // the plates are tiny.
 const max_passes = 100
 
-type Search {
+type Refiner {
   magnet: read Magnet,
   prices: Prices,
   limit: Limit?,
@@ -39,23 +39,23 @@ pub fn refine(
   proved require fits(magnet, counts)
   claim fits(magnet, result) and prices.each_change_pays(magnet, result, limit?.newtons)
 
-  var search = Search { magnet, prices, limit, counts }
-  search.set_field(predict(magnet, search.counts))
-  if limit is some(given) { search.bring_within(given) }
+  var refiner = Refiner { magnet, prices, limit, counts }
+  refiner.set_field(predict(magnet, refiner.counts))
+  if limit is some(given) { refiner.bring_within(given) }
 
   for _ in 0..max_passes {
     // This is tried on every pass, since single pockets can zigzag along a limit for very long.
-    balanced = search.try_balanced()
-    if not (search.try_best_counts() or balanced or search.try_pairs() or search.undo_unpaid()) {
+    balanced = refiner.try_balanced()
+    if not (refiner.try_best_counts() or balanced or refiner.try_pairs() or refiner.undo_unpaid()) {
       break
     }
   }
 
-  _ = search.undo_unpaid()  // The passes may have run out first.
-  search.counts
+  _ = refiner.undo_unpaid()  // The passes may have run out first.
+  refiner.counts
 }
 
-fn Search.bring_within(edit self, limit: Limit) {
+fn Refiner.bring_within(edit self, limit: Limit) {
   for tray in 0..limit.trays.size {
     while limit.remedy(tray, @counts, moves => @added_total(moves)) is some(moves) {
       for move in moves {
@@ -66,13 +66,13 @@ fn Search.bring_within(edit self, limit: Limit) {
   }
 }
 
-fn Search.added_total(self, moves: [Move]) -> F64 {
+fn Refiner.added_total(self, moves: [Move]) -> F64 {
   after = List.filled_by(@field.size, point => @field_after(moves, point))
   @magnet.ppm(spread(after)) - @spread + math.sum_of(moves, move => @added_price(move))
 }
 
 // One plate more, one fewer, and leaving the pocket as it was found, which saves opening it.
-fn Search.moves(self) -> List<Move> {
+fn Refiner.moves(self) -> List<Move> {
   var moves = List<Move>()
   for at, pocket in @magnet.pockets {
     undo = pocket.plates - @counts[at]
@@ -88,7 +88,7 @@ fn Search.moves(self) -> List<Move> {
 
 // Gives each pocket its best count in turn, starting with those that gain the most. It takes many
 // plates at once, since the first alone seldom repays opening a pocket.
-fn Search.try_best_counts(edit self) -> Bool {
+fn Refiner.try_best_counts(edit self) -> Bool {
   totals = List.filled_by(@counts.size, at => @total_after(@best_move(at)))
   var improved = false
   for at in List.filled_by(totals.size, at => at).sorted_by(at => totals[at]) {
@@ -99,7 +99,7 @@ fn Search.try_best_counts(edit self) -> Bool {
 }
 
 // The best move in one pocket, while the others stay as they are.
-fn Search.best_move(self, at: Size) -> Move {
+fn Refiner.best_move(self, at: Size) -> Move {
   pocket = @magnet.pockets[at]
 
   // The spread is convex in the count, so no plate gains more than the one before it. Ties go to
@@ -117,7 +117,7 @@ fn Search.best_move(self, at: Size) -> Move {
 }
 
 // The pull and the spread are convex in the count, so the counts that are allowed have no gaps.
-fn Search.as_far_as_allowed(self, move: Move) -> Move {
+fn Refiner.as_far_as_allowed(self, move: Move) -> Move {
   if @allows(move) { return move }
 
   step = move.plates.sign()
@@ -126,11 +126,11 @@ fn Search.as_far_as_allowed(self, move: Move) -> Move {
   Move { ..move, plates: step * size }
 }
 
-fn Search.allows(self, move: Move) -> Bool {
+fn Refiner.allows(self, move: Move) -> Bool {
   @limit is none or (@keeps_limit([move]) and @stays_within([move], @ceiling))
 }
 
-fn Search.keeps_limit(self, moves: [Move]) -> Bool {
+fn Refiner.keeps_limit(self, moves: [Move]) -> Bool {
   if @limit is not some(limit) { return true }
   moves.all(move => {
     not is_over_limit(limit.pull_after(limit.tray_of[move.pocket], @counts, moves), limit.newtons)
@@ -138,11 +138,11 @@ fn Search.keeps_limit(self, moves: [Move]) -> Bool {
 }
 
 // The spread after a move, plus what the move adds to the price.
-fn Search.total_after(self, move: Move) -> F64 {
+fn Refiner.total_after(self, move: Move) -> F64 {
   @magnet.ppm(@spread_after(move)) + @added_price(move)
 }
 
-fn Search.spread_after(self, move: Move) -> Int {
+fn Refiner.spread_after(self, move: Move) -> Int {
   effect = @magnet.effects[move.pocket]
   var low = Int.max_value(), high = Int.min_value()
   for point, before in @field {
@@ -153,13 +153,13 @@ fn Search.spread_after(self, move: Move) -> Int {
   high - low
 }
 
-fn Search.added_price(self, move: Move) -> F64 {
+fn Refiner.added_price(self, move: Move) -> F64 {
   change = @counts[move.pocket] - @magnet.pockets[move.pocket].plates
   @prices.of_change(@magnet, change + move.plates) - @prices.of_change(@magnet, change)
 }
 
 // Near the optimum, one plate alone nearly always does harm, but a second can cancel most of that.
-fn Search.try_pairs(edit self) -> Bool {
+fn Refiner.try_pairs(edit self) -> Bool {
   moves = @moves()
   var improved = false
   for at, first in moves {
@@ -175,7 +175,7 @@ fn Search.try_pairs(edit self) -> Bool {
 }
 
 // Moves along the limit. It doubles a move that pays, or tiny plates would use up the passes.
-fn Search.try_balanced(edit self) -> Bool {
+fn Refiner.try_balanced(edit self) -> Bool {
   limit = copy @limit else return false
   var improved = false
   for move in @moves() {
@@ -191,7 +191,7 @@ fn Search.try_balanced(edit self) -> Bool {
 
 // A move that would break the limit can be balanced by as many plates as it takes in another pocket
 // of its tray.
-fn Search.try_with_balance(edit self, limit: Limit, first: Move) -> Bool {
+fn Refiner.try_with_balance(edit self, limit: Limit, first: Move) -> Bool {
   tray = limit.tray_of[first.pocket]
   pull = limit.pull(tray, @counts) + limit.added_pull(first)
   for at in limit.trays[tray] {
@@ -205,7 +205,7 @@ fn Search.try_with_balance(edit self, limit: Limit, first: Move) -> Bool {
 }
 
 // Makes the moves, which are in different pockets, if they fit, keep the limit and lower the total.
-fn Search.try_moves(edit self, moves: [Move]) -> Bool {
+fn Refiner.try_moves(edit self, moves: [Move]) -> Bool {
   proved require are_in_different_pockets(moves)
 
   if not @has_room(moves) { return false }
@@ -226,11 +226,11 @@ spec fn are_in_different_pockets(moves: [Move]) -> Bool {
   }
 }
 
-fn Search.has_room(self, moves: [Move]) -> Bool {
+fn Refiner.has_room(self, moves: [Move]) -> Bool {
   moves.all(move => move.has_room(@magnet, @counts))
 }
 
-fn Search.make(edit self, moves: [Move]) {
+fn Refiner.make(edit self, moves: [Move]) {
   proved require are_in_different_pockets(moves) and @has_room(moves)
 
   for move in moves { @counts[move.pocket] += move.plates }
@@ -238,7 +238,7 @@ fn Search.make(edit self, moves: [Move]) {
 }
 
 // Undoes each change that doesn't pay for itself, even if that saves less than `least_gain`.
-fn Search.undo_unpaid(edit self) -> Bool {
+fn Refiner.undo_unpaid(edit self) -> Bool {
   claim @prices.each_change_pays(@magnet, @counts, @limit?.newtons)
 
   var undid = false
@@ -252,7 +252,7 @@ fn Search.undo_unpaid(edit self) -> Bool {
 }
 
 // The extremes come first, so most moves are ruled out after a few points.
-fn Search.stays_within(self, moves: [Move], allowed_spread: F64) -> Bool {
+fn Refiner.stays_within(self, moves: [Move], allowed_spread: F64) -> Bool {
   var low = Int.max_value(), high = Int.min_value()
   for point in @order {
     value = @field_after(moves, point)
@@ -263,12 +263,12 @@ fn Search.stays_within(self, moves: [Move], allowed_spread: F64) -> Bool {
   true
 }
 
-fn Search.field_after(self, moves: [Move], point: Size) -> Int {
+fn Refiner.field_after(self, moves: [Move], point: Size) -> Int {
   @field[point] + moves.sum(move => move.plates * @magnet.effects[move.pocket][point])
 }
 
 // Sets the field, and all that's worked out from it.
-fn Search.set_field(edit self, take field: List<Int>) {
+fn Refiner.set_field(edit self, take field: List<Int>) {
   @spread = @magnet.ppm(spread(field))
   @ceiling = @ceiling_at(@spread)
   @order = extremes_first(field)
@@ -277,7 +277,7 @@ fn Search.set_field(edit self, take field: List<Int>) {
 
 // A tray that's over the limit can only be mended by a plan that evens the field. So once the
 // counts do that, no saving may undo it.
-fn Search.ceiling_at(self, spread_ppm: F64) -> F64 {
+fn Refiner.ceiling_at(self, spread_ppm: F64) -> F64 {
   if @limit is some(limit) and limit.is_broken_now {
     widest = @magnet.ppm(widest_better_spread(@magnet))
     if spread_ppm <= widest { return widest }

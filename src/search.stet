@@ -1,4 +1,15 @@
-// Finds the plan: it solves the linear program, rounds the answer and refines it.
+// Finds the plan. It solves the linear program and rounds the answer (relaxation.stet), and then
+// improves the whole counts (refine.stet). If that plan breaks a pull limit, it does both again
+// under the limit.
+//
+// There are three ways of dealing with a pull that's over the limit, from the smallest up:
+// - A correction is a move in one pocket, which takes its tray's pull as near the limit as it can
+//   (limit.stet). It ignores the field.
+// - A remedy is the next step for one tray, which is usually its cheapest correction (limit.stet).
+//   Remedies always get the tray within the limit in the end, but may spoil the field.
+// - A mend is a count for every pocket that keeps the limit and also beats the present field. A
+//   magnet that's over the limit now gets no changes without one, and there may be none. If solving
+//   and refining don't give one, mend.stet looks further.
 
 import ./evenness { beats_present, is_more_even }
 import ./limit { Limit }
