@@ -1,14 +1,7 @@
 // The linear program, in which plates may be fractions, and the rounding of its answer.
-//
-// Only differences between points matter, so the mean is taken out of the field and of each
-// effect. The spread is then how far the field reaches above 0 plus how far it reaches below, and
-// those are the last two variables. Fields are in units of the present spread.
-//
-// A pull limit adds two constraints for each tray, after those of the field. It may force plates to
-// move however even the field is, so the unit is then at least the effect of any one plate.
 
 import math
-import ./evenness { centered, spread }
+import ./constraints { Constraints }
 import ./limit { Limit }
 import ./magnet { Magnet }
 import ./move { Move }
@@ -30,16 +23,14 @@ type Lever {
   pocket: Size,
   direction: Int,  // 1 to add, or -1 to remove
   room: Int,       // the most plates that it can move
-  effect: Int,     // the spread of one plate's effect
-  reach: Int,      // the same, or more if the plate's pull counts for more
-  strength: F64,   // that in the field's units, which is one plate in the variable's units
   cost: F64,
 }
 
 pub type Relaxation {
   magnet: read Magnet,
   limit: Limit?,
-  levers: List<Lever>,
+  constraints: Constraints,
+  levers: List<Lever>,  // The solver's variables, but for the last two, which make up the spread.
   solver: Solver,
   pub readonly changes: List<F64> = [],  // The best change to each pocket, in plates.
 }
@@ -54,76 +45,33 @@ pub fn Relaxation.new(
 ) -> Relaxation {
   claim if succeeds { identical(result.magnet, magnet) }
 
-  unit = max(spread(magnet.present_field), if limit is none { 1 } else { largest_reach(magnet) })
-  (shares, pull_bounds) = if limit is some(given) {
-    scaled_pulls(magnet, given)
-  } else {
-    (List.filled(magnet.pockets.size, 0.0), List<F64>())
-  }
-
-  no_pull = List.filled(pull_bounds.size, 0.0)
-  levers = useful_levers(magnet, prices, earlier, unit, shares)
-  var variables = levers.map(lever => {
-    var pull = copy no_pull
-    if limit is some(given) {
-      tray = given.tray_of[lever.pocket]
-      pull[2 * tray] = F64(lever.direction) * shares[lever.pocket] / lever.strength
-      pull[2 * tray + 1] = -pull[2 * tray]
-    }
-
-    coefficients = both_ways(magnet.effects[lever.pocket], lever.direction * lever.reach) + pull
-    Variable { cost: lever.cost, high: F64(lever.room) * lever.strength, coefficients }
+  constraints = Constraints(magnet, limit)
+  levers = useful_levers(magnet, prices, earlier, constraints)
+  var variables = levers.map(lever => Variable {
+    cost: lever.cost,
+    high: F64(lever.room) * constraints.plate_value(lever.pocket),
+    coefficients: constraints.of_plates(lever.pocket, lever.direction),
   })
 
-  zeros = List.filled(magnet.present_field.size, 0.0)
-  minus_ones = List.filled(magnet.present_field.size, -1.0)
-  for side in [minus_ones + zeros, zeros + minus_ones] {
-    variables.push(Variable { cost: 1.0, high: F64.infinity(), coefficients: side + no_pull })
+  for coefficients in constraints.of_spread() {
+    variables.push(Variable { cost: 1.0, high: F64.infinity(), coefficients })
   }
 
-  solver = Solver(variables, both_ways(magnet.present_field, -unit) + pull_bounds)
-  var relaxation = Relaxation { magnet, limit, levers, solver }
+  solver = Solver(variables, constraints.bounds())
+  var relaxation = Relaxation { magnet, limit, constraints, levers, solver }
   relaxation.solve()
   relaxation
-}
-
-fn largest_reach(magnet: Magnet) -> Int {
-  var largest = 1
-  for at, pocket in magnet.pockets {
-    if pocket.capacity > 0 { largest = max(largest, spread(magnet.effects[at])) }
-  }
-
-  largest
-}
-
-// The pull on one plate in each pocket, and then how far each tray's pull may rise and may fall.
-// Each tray has its own unit, which is the largest of its figures.
-fn scaled_pulls(magnet: Magnet, limit: Limit) -> (List<F64>, List<F64>) {
-  var shares = copy limit.of_plate, bounds = List<F64>()
-  present = magnet.present_counts()
-  for tray, pockets in limit.trays {
-    now = limit.pull(tray, present)
-    var unit = max(limit.newtons, now.abs())
-    for at in pockets { unit = max(unit, limit.of_plate[at].abs()) }
-    for at in pockets { shares[at] /= unit }
-    bounds.extend([limit.newtons / unit - now / unit, limit.newtons / unit + now / unit])
-  }
-
-  (shares, bounds)
 }
 
 fn useful_levers(
   magnet: Magnet,
   prices: Prices,
   earlier: List<F64>?,
-  unit: Int,
-  shares: [F64],
+  constraints: Constraints,
 ) -> List<Lever> {
   var levers = List<Lever>()
   for at, pocket in magnet.pockets {
-    of_pull = (shares[at].abs() * F64(unit)).ceil().to_int() else panic("a share is at most 1")
-    effect = spread(magnet.effects[at])
-    reach = max(effect, of_pull)
+    size = magnet.ppm(constraints.plate_size(at))
     for (direction, room) in [(1, pocket.capacity - pocket.plates), (-1, pocket.plates)] {
       if room == 0 { continue }
 
@@ -136,29 +84,22 @@ fn useful_levers(
       price = prices.of_change(magnet, direction * expected) / F64(expected)
 
       // A plate here can't repay its price, and can't be needed for a pull limit.
-      if price >= magnet.ppm(reach) and of_pull == 0 { continue }
+      if price >= size and not constraints.limits_pull_at(at) { continue }
 
-      cost = min(price / magnet.ppm(reach), most_cost) + least_cost
-      strength = F64(reach) / F64(unit)
-      levers.push(Lever { pocket: at, direction, room, effect, reach, strength, cost })
+      cost = min(price / size, most_cost) + least_cost
+      levers.push(Lever { pocket: at, direction, room, cost })
     }
   }
 
   levers
 }
 
-// How far each value is above the mean, and then how far each is below it, as multiples of `unit`.
-// The constraints are in that order.
-fn both_ways(field: [Int], unit: Int) -> List<F64> {
-  above = centered(field, F64(unit))
-  above + above.map(offset => -offset)
-}
-
 fn Relaxation.solve(edit self) {
   values = @solver.solve()
   @changes = List.filled(@magnet.pockets.size, 0.0)
   for at, lever in @levers {
-    @changes[lever.pocket] += F64(lever.direction) * values[at] / lever.strength
+    plates = values[at] / @constraints.plate_value(lever.pocket)
+    @changes[lever.pocket] += F64(lever.direction) * plates
   }
 }
 
@@ -191,7 +132,7 @@ pub fn Relaxation.round(edit self) -> List<Int> {
 fn Relaxation.fix(edit self, pocket: Size, change: Int) {
   for at, lever in @levers {
     if lever.pocket != pocket { continue }
-    @solver.fix(at, F64(max(lever.direction * change, 0)) * lever.strength)
+    @solver.fix(at, F64(max(lever.direction * change, 0)) * @constraints.plate_value(lever.pocket))
   }
 }
 
@@ -217,7 +158,7 @@ fn Relaxation.nearest_within(self, limit: Limit, tray: Size) -> List<Int> {
 fn Relaxation.strain(self, counts: [Int], move: Move) -> F64 {
   at = move.pocket
   off = F64(counts[at] - @magnet.pockets[at].plates) - @changes[at]
-  ((off + F64(move.plates)).abs() - off.abs()) * F64(spread(@magnet.effects[at]))
+  ((off + F64(move.plates)).abs() - off.abs()) * F64(@constraints.plate_spreads[at])
 }
 
 fn Relaxation.strongest_fraction(self, is_fixed: [Bool]) -> Size? {
@@ -226,7 +167,7 @@ fn Relaxation.strongest_fraction(self, is_fixed: [Bool]) -> Size? {
     not is_fixed[lever.pocket] and not change.is_near(change.round(), whole_tolerance)
   })
 
-  fractions.max_by(lever => lever.effect)?.pocket
+  fractions.max_by(lever => @constraints.plate_spreads[lever.pocket])?.pocket
 }
 
 // The solver keeps to its bounds only within a tolerance, so this takes the nearest change that the

@@ -1,3 +1,4 @@
+import ./evenness { spread }
 import ./pull { is_within }
 import ./samples {
   Several, free, full_scanner, one_tray, pulled, pulled_by_tenths, scanner, scattered, seesaw,
@@ -77,8 +78,8 @@ pub fn lower_bound(relaxation: Relaxation, prices: Prices, surcharge: F64 = 0.0)
   var bound = weighted(magnet, magnet.present_field, weights)
   var of_pull = List.filled(magnet.pockets.size, 0.0)
   if relaxation.limit is some(limit) {
-    (_, bounds) = scaled_pulls(magnet, limit)
-    unit = magnet.ppm(max(spread(magnet.present_field), largest_reach(magnet)))
+    bounds = relaxation.constraints.pull_bounds
+    unit = magnet.ppm(relaxation.constraints.unit)
     for tray, pockets in limit.trays {
       per_unit = unit * (suggested[2 * (size + tray)] - suggested[2 * (size + tray) + 1])
       per_newton = per_unit * (bounds[2 * tray] + bounds[2 * tray + 1]) / (2.0 * limit.newtons)

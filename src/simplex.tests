@@ -1,4 +1,4 @@
-fn is_close(values: [F64], expected: [F64]) -> Bool {
+pub fn is_close(values: [F64], expected: [F64]) -> Bool {
   values.size == expected.size and (every at, value in values { value.is_near(expected[at], 1e-9) })
 }
 
