@@ -76,8 +76,7 @@ pub fn Constraints.plate_size(self, pocket: Size) -> Int {
 // What a variable for this pocket counts one plate as.
 pub fn Constraints.plate_value(self, pocket: Size) -> F64 { F64(@plate_size(pocket)) / F64(@unit) }
 
-// The coefficients of a variable that adds plates to a pocket, or removes them if `direction`
-// is -1.
+// The coefficients for adding plates to a pocket, or for removing them if `direction` is -1.
 pub fn Constraints.of_plates(self, pocket: Size, direction: Int) -> List<F64> {
   var pulls = List.filled(@pull_bounds.size, 0.0)
   for term in @pull_terms[pocket] {

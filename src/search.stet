@@ -49,9 +49,13 @@ pub fn find_plan(magnet: Magnet, prices: Prices, max_pull: Positive? = none) -> 
 
   usual = usual_counts(magnet, prices)
   if max_pull is some(newtons) and not is_within(magnet, usual, max_pull) {
-    return Plan(magnet, limited_counts(magnet, prices, usual, Limit(magnet, newtons)), max_pull)
+    limited = limited_counts(magnet, prices, usual, Limit(magnet, newtons))
+    prove prices.each_change_pays(magnet, limited, max_pull)
+    return Plan(magnet, limited, max_pull)
   }
 
+  // A limit only lets changes off their price.
+  prove prices.each_change_pays(magnet, usual, max_pull)
   Plan(magnet, usual, max_pull)
 }
 
