@@ -241,4 +241,4 @@ simulation, and check every figure and warning, with and without gradients. test
 with a separately written fit, and measures the true field between the probes. test/pull.py does so
 under pull limits, and test/mend.py and test/mend_time.py on second passes. The scripts in slow/ are
 run by hand. slow/large.py checks the largest magnet, plain, with a fit and with a pull limit, and
-slow/second_passes.py measures the misses and times that are given above.
+slow/measure_mends.py measures the misses and times that are given above.

@@ -9,7 +9,7 @@ import sys
 import tempfile
 
 sys.path.insert(0, str(pathlib.Path(__file__).resolve().parent.parent / "test"))
-from simulated import Magnet
+from helpers.simulated import Magnet
 
 with tempfile.TemporaryDirectory() as folder:
     os.chdir(folder)

@@ -2,8 +2,8 @@
 """Mends a scanner of the usual size, in at most ten times as long as it takes with no limit."""
 import multiprocessing
 
-from second_pass import run_again
-from simulated import Magnet
+from helpers.mends import run_again
+from helpers.simulated import Magnet
 
 if __name__ == "__main__":
     magnet = Magnet(trays=24, slots=24, rings=24, most_plates=10, seed=0)

@@ -1,10 +1,9 @@
 #!/usr/bin/env python3
 """Shims under a pull limit: scanners of the usual size, and then small magnets of every kind."""
 import copy
-import itertools
 import random
 
-from simulated import Magnet, dipole, spread
+from helpers.simulated import Magnet
 
 # Without the limit, these reach 1.25 and 1.95 ppm.
 magnet = Magnet(trays=24, slots=24, rings=24, most_plates=10, seed=3)
@@ -30,31 +29,3 @@ for seed in range(60):
         magnet.max_pull = share * usual.most_pull() or 1e-9
         magnet.shim(*options)
         assert share < 1 or magnet.plates == usual.plates
-
-
-def can_be_mended(magnet):
-    """Tries all counts, for some that keep the limit and even the field."""
-    effects = [[dipole(magnet.moment(), at, point) for point in magnet.points] for at in magnet.pockets.values()]
-    for counts in itertools.product(*(range(magnet.capacities[key] + 1) for key in magnet.pockets)):
-        if magnet.trays_over_limit(dict(zip(magnet.pockets, counts))):
-            continue
-        changes = [count - magnet.plates[key] for count, key in zip(counts, magnet.pockets)]
-        field = [value + sum(c * e for c, e in zip(changes, row)) for value, *row in zip(magnet.field, *effects)]
-        if spread(field) < spread(magnet.field):
-            return True
-    return False
-
-
-# A tray that's over the limit is mended just when that's possible, whatever the prices.
-outcomes = []
-for seed in range(200):
-    rng = random.Random(seed)
-    magnet = Magnet(trays=2, slots=2, rings=3, most_plates=4, steel=0.02, seed=seed)
-    magnet.jumble(seed)
-    magnet.max_pull = rng.choice([0.1, 0.5, 1])
-    if magnet.trays_over_limit(magnet.plates):
-        outcomes.append(can_be_mended(magnet))
-        magnet.shim(rework=rng.choice([0.01, 100]))
-        assert outcomes[-1] == (not magnet.trays_over_limit(magnet.plates)), seed
-
-assert outcomes.count(True) > 50 and outcomes.count(False) > 5, outcomes

@@ -6,7 +6,7 @@ another way, so one magnet may get a little worse, but all of them together hard
 """
 import statistics
 
-from simulated import Magnet
+from helpers.simulated import Magnet
 
 # The seed, the most plates in a pocket at first, the price of rework, and the total.
 CASES = [

@@ -1,6 +1,6 @@
 #!/usr/bin/env python3
 """Shims a scanner of the usual size: from empty, again on top of that, and as a touch-up."""
-from simulated import Magnet
+from helpers.simulated import Magnet
 
 magnet = Magnet(trays=24, slots=24, rings=24)
 assert magnet.shim() < 3

@@ -2,7 +2,7 @@
 """Shims with a fit: a scanner of the usual size from a sparse map, and then many small magnets."""
 import random
 
-from simulated import Magnet
+from helpers.simulated import Magnet
 
 # Without a fit, this map promises an even field and leaves a poor one between its points.
 magnet = Magnet(trays=24, slots=24, rings=13, angles=12)

@@ -2,7 +2,7 @@
 """Shims many small magnets, with jumbled and crowded pockets, other plates, and often no gradients."""
 import random
 
-from simulated import Magnet
+from helpers.simulated import Magnet
 
 for seed in range(100):
     rng = random.Random(seed)

@@ -5,7 +5,7 @@ import random
 import resource
 import tempfile
 
-from simulated import Magnet
+from .simulated import Magnet
 
 # Each limit is this share of the hardest pull on a tray.
 SHARES = [0.9, 0.8, 0.7, 0.6, 0.5, 0.4, 0.3, 0.2, 0.1, 0.05]

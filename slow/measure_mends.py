@@ -1,7 +1,7 @@
 #!/usr/bin/env python3
 """Measures how often a mend is missed on a second pass, and how long one takes, for README.md.
 
-After `stet build`, run it as: PROGRAM=$PWD/tmp/main slow/second_passes.py
+After `stet build`, run it as: PROGRAM=$PWD/tmp/main slow/measure_mends.py
 """
 import contextlib
 import io
@@ -11,8 +11,8 @@ import sys
 import tempfile
 
 sys.path.insert(0, str(pathlib.Path(__file__).resolve().parent.parent / "test"))
-from second_pass import misses, run_again, small_outcomes
-from simulated import Magnet
+from helpers.mends import misses, run_again, small_outcomes
+from helpers.simulated import Magnet
 
 
 def scanner_outcomes(seed):

@@ -11,7 +11,7 @@ import subprocess
 import time
 from fractions import Fraction
 
-import fitted
+from . import fitted
 
 MU0 = 4e-7 * math.pi
 IRON_KG_PER_M3 = 7870
