@@ -3,15 +3,13 @@
 It shares no code with the program, and works in SI units from the dipole's vector formula.
 """
 import math
-import os
 import random
 import re
 import statistics
-import subprocess
-import time
 from fractions import Fraction
 
 from . import fitted
+from .runner import Options, run
 
 MU0 = 4e-7 * math.pi
 IRON_KG_PER_M3 = 7870
@@ -26,11 +24,6 @@ def dipole(moment, source, point):
 def on_ring(radius, angle, z):
     """Rounded to the 0.01 mm that the files have."""
     return tuple(round(v, 5) + 0.0 for v in (radius * math.cos(angle), radius * math.sin(angle), z))
-
-
-def gradient(position):
-    """The field falls off toward both ends of the bore."""
-    return round(-8 * position[2] ** 3, 3) + 0.0
 
 
 def spread(field):
@@ -120,21 +113,12 @@ class Magnet:
         self.pockets = dict(rng.sample(list(self.pockets.items()), len(self.pockets)))
         self.capacities = {key: plates + rng.randint(0, 4) for key, plates in self.plates.items()}
 
-    def save(self):
-        with open("readings.csv", "w") as file:
-            print("x_mm,y_mm,z_mm,field_t", file=file)
-            for point, value in zip(self.points, self.field):
-                print(*(f"{v * 1000:.2f}" for v in point), value, sep=",", file=file)
-
-        with open("pockets.csv", "w") as file:
-            last_column = ",gradient_t_per_m" if self.has_gradients else ""
-            print(f"tray,pocket,x_mm,y_mm,z_mm,capacity,plates{last_column}", file=file)
-            for key, at in self.pockets.items():
-                cells = [*key, *(f"{v * 1000:.2f}" for v in at), self.capacities[key], self.plates[key]]
-                print(*cells, *[gradient(at)] if self.has_gradients else [], sep=",", file=file)
-
     def moment(self):
         return (self.saturation or 2.15) * self.plate_mm3 * 1e-9 / MU0
+
+    def gradient(self, key):
+        """The field falls off toward both ends of the bore."""
+        return round(-8 * self.pockets[key][2] ** 3, 3) + 0.0
 
     def kilograms(self, plates):
         return plates * self.plate_mm3 * 1e-9 * IRON_KG_PER_M3
@@ -147,7 +131,7 @@ class Magnet:
         return trays
 
     def pull(self, keys, plates):
-        slopes = [gradient(self.pockets[key]) if self.has_gradients else 1 for key in keys]
+        slopes = [self.gradient(key) if self.has_gradients else 1 for key in keys]
         return sum(plates[key] * self.moment() * slope for key, slope in zip(keys, slopes))
 
     def most_pull(self):
@@ -270,23 +254,17 @@ class Magnet:
         Returns the new spread in ppm, and leaves the price of the changes in `last_price`. If the
         readings can't support the fit, it checks the refusal and returns None.
         """
-        self.save()
-        command = [os.environ["PROGRAM"], "readings.csv", "pockets.csv", f"--plate-volume={self.plate_mm3}"]
-        options = {"saturation": self.saturation, "iron-price": iron, "rework-price": rework}
-        options |= {"degree": degree, "order": order, "max-pull": self.max_pull}
-        command += [f"--{name}={value}" for name, value in options.items() if value is not None]
-        started = time.monotonic()
-        outcome = subprocess.run(command, text=True, capture_output=True)
-        self.last_seconds = time.monotonic() - started
+        outcome = run(self, Options(iron, rework, degree, order, self.max_pull))
+        self.last_seconds = outcome.seconds
 
         harmonics = degree and (degree, degree if order is None else order)
         misfits = self.estimate(*harmonics) if harmonics else []
         if misfits is None:
-            assert (outcome.returncode, outcome.stdout) == (1, ""), outcome
+            assert (outcome.exit_code, outcome.stdout) == (1, ""), outcome
             assert "lower --degree or --order, or read more points" in outcome.stderr, outcome
             return None
 
-        assert outcome.returncode == 0, outcome
+        assert outcome.exit_code == 0, outcome
         plan = outcome.stdout
         parts = plan.split("\n\n")
         warnings = parts.pop(0).splitlines() if plan.startswith("Warning") else []
