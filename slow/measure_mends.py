@@ -8,9 +8,9 @@ import io
 import multiprocessing
 import pathlib
 import sys
-import tempfile
 
 sys.path.insert(0, str(pathlib.Path(__file__).resolve().parent.parent / "test"))
+from helpers.checker import shim
 from helpers.mends import misses, run_again, small_outcomes
 from helpers.simulated import Magnet
 
@@ -19,7 +19,7 @@ def scanner_outcomes(seed):
     """Whether each limit is met, and how many times as long as no limit it took."""
     magnet = Magnet(trays=24, slots=24, rings=24, most_plates=[0, 10, 30][seed % 3], seed=seed)
     magnet.plate_mm3 = [200, 1000][seed % 2]
-    magnet.shim()
+    shim(magnet)
     _, usual = run_again(magnet, None)
 
     # The last is far below the pull on one plate, so most of the search runs to its end.
@@ -28,9 +28,8 @@ def scanner_outcomes(seed):
 
 
 def quietly(job, seed):
-    with tempfile.TemporaryDirectory() as folder, contextlib.chdir(folder):
-        with contextlib.redirect_stdout(io.StringIO()):
-            return job(seed)
+    with contextlib.redirect_stdout(io.StringIO()):
+        return job(seed)
 
 
 def check(kind, outcomes):

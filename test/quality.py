@@ -6,6 +6,7 @@ another way, so one magnet may get a little worse, but all of them together hard
 """
 import statistics
 
+from helpers.checker import shim
 from helpers.simulated import Magnet
 
 # The seed, the most plates in a pocket at first, the price of rework, and the total.
@@ -25,7 +26,8 @@ CASES = [
 ratios = []
 for seed, most_plates, rework, expected in CASES:
     magnet = Magnet(trays=24, slots=24, rings=24, most_plates=most_plates, seed=seed)
-    total = magnet.shim(rework=rework) + magnet.last_price
+    result = shim(magnet, rework=rework)
+    total = result.spread + result.price
     print(f"seed {seed}: a total of {total:.2f} ppm, against {expected}")
     ratios.append(total / expected)
 

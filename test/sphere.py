@@ -2,22 +2,24 @@
 """Shims with a fit: a scanner of the usual size from a sparse map, and then many small magnets."""
 import random
 
+from helpers.checker import shim
 from helpers.simulated import Magnet
 
 # Without a fit, this map promises an even field and leaves a poor one between its points.
 magnet = Magnet(trays=24, slots=24, rings=13, angles=12)
-assert magnet.shim() < 2 and magnet.true_spread() > 30
+assert shim(magnet).spread < 2 and magnet.true_spread() > 30
 
 # So does one with more points than pockets, and the next pass leaves it so. Both have to warn.
 magnet = Magnet(trays=16, slots=15, rings=24, angles=12, seed=2)
-assert magnet.shim() < 2 and magnet.shim() < 2 and magnet.true_spread() > 30
+assert shim(magnet).spread < 2 and shim(magnet).spread < 2 and magnet.true_spread() > 30
 
 magnet = Magnet(trays=24, slots=24, rings=13, angles=12)
-assert magnet.shim(degree=12, order=5) < 3 and magnet.true_spread() < 5
-assert magnet.last_seconds < 60, magnet.last_seconds
+result = shim(magnet, degree=12, order=5)
+assert result.spread < 3 and magnet.true_spread() < 5
+assert result.seconds < 60, result.seconds
 
 # The highest degree.
-assert Magnet(trays=4, slots=4, rings=21, angles=42).shim(degree=20, order=4) is not None
+assert shim(Magnet(trays=4, slots=4, rings=21, angles=42), degree=20, order=4) is not None
 
 refused = 0
 for seed in range(60):
@@ -36,6 +38,7 @@ for seed in range(60):
 
     degree = rng.randint(1, rings)
     order = rng.choice([None, rng.randint(0, degree), min(degree, (angles - 1) // 2)])
-    refused += magnet.shim(rng.choice([0, 1, 100]), rng.choice([0, 0.01, 1]), degree, order) is None
+    iron, rework = rng.choice([0, 1, 100]), rng.choice([0, 0.01, 1])
+    refused += shim(magnet, iron=iron, rework=rework, degree=degree, order=order) is None
 
 assert 10 < refused < 30, refused

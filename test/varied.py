@@ -2,6 +2,7 @@
 """Shims many small magnets, with jumbled and crowded pockets, other plates, and often no gradients."""
 import random
 
+from helpers.checker import shim
 from helpers.simulated import Magnet
 
 for seed in range(100):
@@ -12,8 +13,8 @@ for seed in range(100):
     magnet.plate_mm3 = rng.choice([5, 200, 3000])
     magnet.saturation = rng.choice([None, 1.6])
     magnet.has_gradients = rng.choice([True, False])
-    magnet.shim(iron=rng.choice([0, 1, 100]), rework=rng.choice([0, 0.01, 1]))
+    shim(magnet, iron=rng.choice([0, 1, 100]), rework=rng.choice([0, 0.01, 1]))
 
     # On a second pass, one reading slips. It's still planned for, with a warning if it's stray.
     magnet.field[rng.randrange(len(magnet.field))] += rng.choice([-0.1, -1e-3, 1e-4, 1e-3])
-    magnet.shim()
+    shim(magnet)

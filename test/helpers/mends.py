@@ -1,10 +1,8 @@
 """Runs a magnet that has just been shimmed under pull limits, which is the hardest case for a mend."""
-import contextlib
 import copy
 import random
-import resource
-import tempfile
 
+from .checker import shim
 from .simulated import Magnet
 
 # Each limit is this share of the hardest pull on a tray.
@@ -14,12 +12,8 @@ SHARES = [0.9, 0.8, 0.7, 0.6, 0.5, 0.4, 0.3, 0.2, 0.1, 0.05]
 def run_again(shimmed, limit, rework=None):
     """Returns whether every tray ends up within the limit, and the program's seconds of CPU time."""
     magnet = copy.deepcopy(shimmed)
-    magnet.max_pull = limit
-    before = resource.getrusage(resource.RUSAGE_CHILDREN).ru_utime
-    with tempfile.TemporaryDirectory() as folder, contextlib.chdir(folder):
-        magnet.shim(rework=rework)
-    seconds = resource.getrusage(resource.RUSAGE_CHILDREN).ru_utime - before
-    return not magnet.trays_over_limit(magnet.plates), seconds
+    result = shim(magnet, rework=rework, max_pull=limit)
+    return not magnet.trays_over(limit, magnet.plates), result.cpu_seconds
 
 
 def small_outcomes(seed):
@@ -29,7 +23,7 @@ def small_outcomes(seed):
     magnet = Magnet(trays, slots, rings, rng.choice([5, 10, 20]), rng.choice([0.05, 0.15, 0.5]), seed)
     magnet.plate_mm3 = rng.choice([50, 200, 200, 1000])
     rework = rng.choice([0.01, 0.01, 0.01, 0, 0.1])
-    magnet.shim(rework=rework)
+    shim(magnet, rework=rework)
     return [run_again(magnet, share * magnet.most_pull(), rework)[0] for share in SHARES]
 
 
