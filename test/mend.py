@@ -7,7 +7,7 @@ from helpers.checker import shim
 from helpers.mends import misses, run_again, small_outcomes
 from helpers.simulated import Magnet, dipole, spread
 
-# These are the files in examples/.
+# This is the magnet of examples/readings.csv and examples/pockets.csv.
 magnet = Magnet(trays=8, slots=9, rings=12, most_plates=20, steel=0.15, seed=1)
 shim(magnet)
 for limit, rework in [(8, None), (7, None), (10, 0), (6, 0), (5, 0)]:

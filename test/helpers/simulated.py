@@ -60,6 +60,12 @@ class Magnet:
         self.steel, self.sources, self.first_plates = steel, beams + flaws, dict(self.plates)
         self.field = [round(self.true_field(point) + rng.gauss(0, 1.5e-7), 9) for point in self.points]
 
+    def show_plates(self):
+        """Puts the first plates' own field in the readings, which otherwise only show later changes."""
+        of_plates = [self.plates_field(self.first_plates, point) for point in self.points]
+        self.field = [round(value + plates, 9) for value, plates in zip(self.field, of_plates)]
+        self.first_plates = dict.fromkeys(self.pockets, 0)
+
     def radius(self):
         return max(math.hypot(*point) for point in self.points)
 
